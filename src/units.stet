@@ -1,0 +1,44 @@
+// The quantities that the simulation works with. Masses are whole numbers, so moving one from place
+// to place can't lose any of it to rounding.
+
+// A mass in micrograms.
+pub type Mass = Int where 0 <= it
+
+pub const ton = 1_000_000_000_000
+
+pub type Percent = Decimal(2) where 0 <= it <= 100
+
+// 100%, in a Percent's units.
+pub const hundred_percent = 10_000
+
+// A power of two, so that taking a share of a mass needs no division.
+const whole = 1 << 60
+
+type Parts = Int where 0 <= it <= whole
+
+// A fraction from 0 to 1.
+pub type Share { parts: Parts }
+
+pub fn Share.ratio(part: Int, total: Int) -> Share {
+  require 0 <= part <= total, total > 0
+
+  Share { parts: Int(i128(part) * whole / total) }
+}
+
+pub fn Share.percent(percent: Percent) -> Share { Share.ratio(percent.units, hundred_percent) }
+
+// Rounds down, so callers leave the remainder where it was.
+pub fn Share.of(self, mass: Mass) -> Mass {
+  claim result <= mass
+
+  Int((i128(mass) * i128(@parts)) >> 60)
+}
+
+expect Share.percent(100).of(Int.max_value()) == Int.max_value()
+expect Share.percent(25).of(1001) == 250
+expect Share.percent(0).of(ton) == 0
+
+// The mass in the `count` coarsest size classes. Every list of classes runs from coarse to fine.
+pub spec fn coarsest(masses: [Mass], count: Int) -> Int {
+  if 0 <= count <= masses.size { masses[..count].sum() } else { 0 }
+}
