@@ -16,6 +16,14 @@ pub fn Blend.mineral_total(self, mineral: Size) -> Mass { @minerals[mineral].sum
 
 pub fn Blend.only(self, mineral: Size) -> Blend { Blend { minerals: [@minerals[mineral]] } }
 
+pub fn Blend.minus(take self, part: Blend) -> Blend {
+  for mineral, edit masses in @minerals {
+    for class, edit mass in masses { mass -= part.minerals[mineral][class] }
+  }
+
+  self
+}
+
 // What would stay on this sieve, if it were the only one.
 pub fn Blend.residue(self, sieve: Size) -> Mass { @minerals.sum(masses => masses[..=sieve].sum()) }
 

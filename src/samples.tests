@@ -1,0 +1,85 @@
+// Plants for the other modules' tests.
+import ./breakage { Breakage, BreakageRate, Split }
+import ./plant { Mineral, Plant, Recipe, Target }
+import ./sieves { Sieves }
+import ./units { Percent }
+
+pub fn split(percents: [Percent]) -> Split { Split.of(percents) else panic("they add up to 100") }
+
+// All of its feed is coarse. On average, a lump takes `1.5 / rate` minutes to pass the cut.
+pub fn mineral(name: Str, rate: BreakageRate) -> Mineral {
+  Mineral {
+    name,
+    feed: split([100, 0, 0, 0]),
+    breakages: [
+      Breakage(rate, split([50, 30, 20])),
+      Breakage(rate, split([60, 40])),
+      Breakage(rate, split([100])),
+    ],
+  }
+}
+
+pub fn recipe(soft: Percent) -> Recipe {
+  Recipe { name: "test", minerals: split([soft, 100 - soft]) }
+}
+
+// Its one-ton mill can grind 40 tons an hour of the soft mineral, or 10 of the hard one.
+pub fn small_plant() -> Plant {
+  Plant {
+    sieves: Sieves([500, 125, 63]) catch _ { panic("they're in order") },
+    holdup: 1,
+    power_kw: 100,
+    cut: 1,
+    bypass: 0,
+    return_seconds: 30,
+    return_capacity: none,
+    target: Target { sieve: 2, residue: 100 },
+    minerals: [mineral("soft", 1), mineral("hard", 0.25)],
+    recipes: [],
+  }
+}
+
+pub type Small = Int where 0 <= it <= 4
+
+// Few values of each thing, so that zeros and ties are common.
+pub data MineralSketch { feed: [Small; 4], rates: [Small; 3], fragments: [Small; 3] }
+
+pub data Sketch {
+  minerals: [MineralSketch; 2],
+  recipe: [Small; 2],
+  cut: Small,
+  bypass: Small,
+  delay: Small,
+}
+
+// Equal weights if they're all 0.
+fn by_weight(weights: [Small]) -> Split {
+  used: List<Int> = weights.map(weight => if weights.sum() == 0 { 1 } else { Int(weight) })
+  parts = Percent.units(10_000).split_by_weights(used) else panic("some weight is positive")
+  split(parts.map(part => Percent.units(part.units)))
+}
+
+const sketch_rates: [BreakageRate; 5] = [1, 0.3, 4, 60, 0]
+const sketch_bypasses: [Percent; 5] = [0, 10, 25, 50, 90]
+
+fn MineralSketch.mineral(self) -> Mineral {
+  Mineral {
+    name: "any",
+    feed: by_weight(@feed),
+    breakages: List.filled_by(3, class => {
+      Breakage(sketch_rates[@rates[class]], by_weight(@fragments[class..]))
+    }),
+  }
+}
+
+// It has one recipe.
+pub fn Sketch.plant(self) -> Plant {
+  Plant {
+    ..small_plant(),
+    cut: @cut % 3,
+    bypass: sketch_bypasses[@bypass],
+    return_seconds: 1 + 20 * @delay,
+    minerals: @minerals.map(sketch => sketch.mineral()),
+    recipes: [Recipe { name: "any", minerals: by_weight(@recipe) }],
+  }
+}
