@@ -1,0 +1,70 @@
+// The syntax of a plant file: `[kind name]` headings, `key = value` lines and `#` comments.
+
+// What's wrong with a file, in words for its author. It has no line if something is missing.
+pub data Mistake { line: Int?, message: Text }
+
+pub data Entry { line: Int, key: Text, value: Text }
+
+// `name` is empty if the heading has only one word.
+pub data Section { line: Int, kind: Text, name: Text, entries: List<Entry> = [] }
+
+pub fn parse(text: Str) -> List<Section> {
+  var sections = List<Section>()
+  for index, raw in text.trim_prefix("\u{feff}").lines() {
+    line = index + 1
+    content = raw.cut('#').0.words().list().join(" ")
+    if content.is_empty() { continue }
+    if content.char_list().any(char => char.is_unsafe_to_print()) {
+      fail Mistake { line, message: "there's a control character in this line" }
+    }
+
+    if content.strip_prefix("[")?.strip_suffix("]") is some(heading) {
+      (kind, name) = heading.trim().cut(' ')
+      section = Section { line, kind, name: name else "" }
+      if sections.any(other => other.heading() == section.heading()) {
+        fail section.mistake("is given twice")
+      }
+
+      sections.push(section)
+    } else {
+      (key, some(value)) = content.cut('=')
+        else fail Mistake { line, message: "expected a [heading], or key = value" }
+      if sections.is_empty() { fail Mistake { line, message: "expected a [heading] first" } }
+      sections[sections.size - 1].add(Entry { line, key: key.trim(), value: value.trim() })
+    }
+  }
+
+  sections
+}
+
+fn Section.add(edit self, take entry: Entry) {
+  if @find(entry.key) is not none { fail entry.mistake("it's given twice") }
+  @entries.push(entry)
+}
+
+fn Section.heading(self) -> Text {
+  if @name.is_empty() { "[{@kind}]" } else { "[{@kind} {@name}]" }
+}
+
+pub fn Section.find(self, key: Str) -> read Entry? {
+  @entries.first_where(entry => entry.key == key)
+}
+
+pub fn Section.get(self, key: Str) -> read Entry {
+  @find(key) else fail @mistake("needs a line for \"{key}\"")
+}
+
+// A misspelled key mustn't pass for one that was left out.
+pub fn Section.allow_only(self, keys: [Text]) {
+  for entry in @entries {
+    if not keys.has(entry.key) { fail entry.mistake("expected one of {keys.join(", ")}") }
+  }
+}
+
+pub fn Section.mistake(self, problem: Str) -> Mistake {
+  Mistake { line: @line, message: "{@heading()} {problem}" }
+}
+
+pub fn Entry.mistake(self, problem: Str) -> Mistake {
+  Mistake { line: @line, message: "{@key}: {problem}" }
+}
