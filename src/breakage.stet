@@ -1,8 +1,8 @@
 // How one mineral breaks: how fast each size class does, and where its fragments go.
-import ./units { Mass, Percent, Share, coarsest, hundred_percent }
+import ./units { Mass, Millionths, Percent, Share, coarsest, hundred_percent }
 
 // The share of a class that breaks in a minute. At 60, all of it breaks in a one-second step.
-pub type BreakageRate = Decimal(6) where 0 <= it <= 60
+pub type BreakageRate = Millionths where 0 <= it <= 60
 
 // A way to divide a mass into parts.
 pub type Split {

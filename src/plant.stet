@@ -1,14 +1,14 @@
 // What the technician knows about the works: its sieves, its mill, its minerals and its recipes.
 import ./breakage { Breakage, Split }
 import ./sieves { Sieves }
-import ./units { Mass, Percent, ton }
+import ./units { Hundredths, Mass, Percent, ton }
 
 // The upper limits here keep every total of a run within a Mass.
-pub type Tons = Decimal(2) where 0.01 <= it <= 1000
-pub type FeedRate = Decimal(2) where 0.01 <= it <= 1000  // tons an hour
+pub type Tons = Hundredths where 0.01 <= it <= 1000
+pub type FeedRate = Hundredths where 0.01 <= it <= 1000  // tons an hour
 pub type Hours = Int where 1 <= it <= 1000
 
-pub type Positive = Decimal(2) where 0 < it
+pub type Positive = Hundredths where 0 < it
 
 // The return line can't be quicker than a step of the simulation.
 pub type ReturnSeconds = Int where 1 <= it

@@ -2,7 +2,7 @@
 import ./breakage { Breakage, BreakageRate, Split }
 import ./plant { Mineral, Plant, Recipe, Target }
 import ./sieves { Sieves }
-import ./units { Percent }
+import ./units { Hundredths, Percent }
 
 pub fn split(percents: [Percent]) -> Split { Split.of(percents) else panic("they add up to 100") }
 
@@ -55,8 +55,8 @@ pub data Sketch {
 // Equal weights if they're all 0.
 fn by_weight(weights: [Small]) -> Split {
   used: List<Int> = weights.map(weight => if weights.sum() == 0 { 1 } else { Int(weight) })
-  parts = Percent.units(10_000).split_by_weights(used) else panic("some weight is positive")
-  split(parts.map(part => Percent.units(part.units)))
+  parts = Hundredths.units(10_000).split_by_weights(used) else panic("some weight is positive")
+  split(parts.map(part => Percent(part)))
 }
 
 const sketch_rates: [BreakageRate; 5] = [1, 0.3, 4, 60, 0]
@@ -83,3 +83,41 @@ pub fn Sketch.plant(self) -> Plant {
     recipes: [Recipe { name: "any", minerals: by_weight(@recipe) }],
   }
 }
+
+// The small plant as a file, with a tighter target, a limited return line and three recipes.
+pub const small_file = """
+  [circuit]
+  sieves_um = 500 125 63
+  holdup_t = 1
+  power_kw = 100
+  cut_um = 125
+  bypass_percent = 0
+  return_seconds = 30
+  return_capacity_t_per_h = 50
+  target_um = 63
+  target_residue_percent = 40
+
+  [mineral soft]
+  feed_percent = 100 0 0 0
+  breakage_per_minute = 1 1 1
+  split 500 = 50 30 20
+  split 125 = 60 40
+  split 63 = 100
+
+  [mineral hard]
+  feed_percent = 100 0 0 0
+  breakage_per_minute = 0.25 0.25 0.25
+  split 500 = 50 30 20
+  split 125 = 60 40
+  split 63 = 100
+
+  [recipe even]
+  hard = 50
+  soft = 50
+
+  [recipe softest]
+  soft = 100
+
+  [recipe hardest]
+  hard = 100
+  """

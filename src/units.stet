@@ -6,7 +6,10 @@ pub type Mass = Int where 0 <= it
 
 pub const ton = 1_000_000_000_000
 
-pub type Percent = Decimal(2) where 0 <= it <= 100
+pub type Hundredths = Decimal(2)
+pub type Millionths = Decimal(6)
+
+pub type Percent = Hundredths where 0 <= it <= 100
 
 // 100%, in a Percent's units.
 pub const hundred_percent = 10_000

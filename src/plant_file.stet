@@ -1,0 +1,181 @@
+// Reads a Plant from the technician's file, and checks every value in it. README.md has the format.
+import ./breakage { Breakage, BreakageRate, Split }
+import ./plant { Mineral, Plant, Positive, Recipe, ReturnSeconds, Target, Tons }
+import ./sections { Entry, Mistake, Section }
+import ./sieves { Opening, Sieves }
+import ./units { Hundredths, Millionths, Percent }
+
+const circuit_keys: List<Text> = [
+  "sieves_um",
+  "holdup_t",
+  "power_kw",
+  "cut_um",
+  "bypass_percent",
+  "return_seconds",
+  "return_capacity_t_per_h",
+  "target_um",
+  "target_residue_percent",
+]
+
+const mineral_keys: List<Text> = ["feed_percent", "breakage_per_minute"]
+
+pub fn read(text: Str) -> Plant {
+  all = sections.parse(text)
+  if all.first_where(section => not has_known_heading(section)) is some(unknown) {
+    fail unknown.mistake("should be [circuit], [mineral NAME] or [recipe NAME]")
+  }
+
+  circuit = all.first_where(section => section.kind == "circuit")
+    else fail Mistake { line: none, message: "there's no [circuit] section" }
+  circuit.allow_only(circuit_keys)
+  sieves = read_sieves(circuit.get("sieves_um"))
+
+  minerals = of_kind(all, "mineral").map(section => read_mineral(section, sieves))
+  recipes = of_kind(all, "recipe").map(section => read_recipe(section, minerals))
+  Plant {
+    sieves,
+    holdup: read_holdup(circuit.get("holdup_t")),
+    power_kw: read_positive(circuit.get("power_kw")),
+    cut: read_sieve_position(circuit.get("cut_um"), sieves),
+    bypass: if circuit.find("bypass_percent") is some(entry) { read_bypass(entry) } else { 0 },
+    return_seconds: read_return_seconds(circuit.get("return_seconds")),
+    return_capacity: circuit.find("return_capacity_t_per_h").map(entry => read_positive(entry)),
+    target: Target {
+      sieve: read_sieve_position(circuit.get("target_um"), sieves),
+      residue: read_percent(circuit.get("target_residue_percent")),
+    },
+    minerals,
+    recipes,
+  }
+}
+
+fn has_known_heading(section: Section) -> Bool {
+  if section.name.is_empty() {
+    section.kind == "circuit"
+  } else {
+    section.kind is "mineral" | "recipe"
+  }
+}
+
+fn of_kind(all: [Section], kind: Str) -> List<Section> {
+  found = all.filter(section => section.kind == kind)
+  if found.is_empty() {
+    fail Mistake { line: none, message: "there's no [{kind} NAME] section" }
+  }
+
+  found
+}
+
+fn read_sieves(entry: Entry) -> Sieves {
+  openings = entry.value.words().map(word => {
+    parse_opening(word) else fail expected(entry, "a whole number of micrometers, from 1 up", word)
+  })
+
+  Sieves(openings) catch disorder {
+    fail entry.mistake(match disorder {
+      :empty => "expected at least one size"
+      :duplicate(opening) => "{opening} is given twice"
+      :rising(from, to) => "sizes must go from coarse to fine, but {to} comes after {from}"
+    })
+  }
+}
+
+fn read_sieve_position(entry: Entry, sieves: Sieves) -> Size {
+  sieves.openings.find_where(opening => parse_opening(entry.value) == opening)
+    else fail expected(entry, "one of the sizes in sieves_um", entry.value)
+}
+
+fn read_mineral(section: Section, sieves: Sieves) -> Mineral {
+  split_keys = sieves.openings.map(opening => "split {opening}")
+  section.allow_only(mineral_keys + split_keys)
+
+  sieve_count = sieves.openings.size
+  feed = read_split(section.get("feed_percent"), sieve_count + 1, "each sieve and the pan")
+  rates = read_rates(section.get("breakage_per_minute"), sieve_count)
+  breakages = List.filled_by(sieve_count, at => {
+    Breakage(
+      rates[at],
+      read_split(section.get(split_keys[at]), sieve_count - at, "each finer sieve and the pan"),
+    )
+  })
+
+  Mineral { name: section.name, feed, breakages }
+}
+
+fn read_recipe(section: Section, minerals: [Mineral]) -> Recipe {
+  section.allow_only(minerals.map(mineral => mineral.name))
+  percents: List<Percent> = minerals.map(mineral => {
+    if section.find(mineral.name) is some(entry) { read_percent(entry) } else { 0 }
+  })
+
+  split = Split.of(percents) else fail section.mistake(wrong_total(percents))
+  Recipe { name: section.name, minerals: split }
+}
+
+fn read_split(entry: Entry, count: Int, one_for: Str) -> Split {
+  percents = row(entry, count, one_for).map(word => percent_in(entry, word))
+  Split.of(percents) else fail entry.mistake("it {wrong_total(percents)}")
+}
+
+fn wrong_total(percents: [Percent]) -> Text {
+  "adds up to {Hundredths.units(percents.sum(percent => percent.units))}%, and not 100%"
+}
+
+fn read_rates(entry: Entry, count: Int) -> List<BreakageRate> {
+  row(entry, count, "each sieve").map(word => {
+    parse_rate(word)
+      else fail expected(entry, "a rate from 0 to 60, with up to 6 places after a point", word)
+  })
+}
+
+fn row(entry: Entry, count: Int, one_for: Str) -> List<Str> {
+  words = entry.value.words().list()
+  if words.size != count {
+    needed = count.with_noun("value", "values")
+    fail entry.mistake("expected {needed}, one for {one_for}, but found {words.size}")
+  }
+
+  words
+}
+
+fn read_percent(entry: Entry) -> Percent { percent_in(entry, entry.value) }
+
+fn percent_in(entry: Entry, word: Str) -> Percent {
+  Percent.of(number_in(entry, word)) else fail expected(entry, "0 to 100", word)
+}
+
+// A sieve that sent everything back would make no product at any feed rate.
+fn read_bypass(entry: Entry) -> Percent {
+  percent = read_percent(entry)
+  if percent == 100 { fail expected(entry, "less than 100", entry.value) }
+  percent
+}
+
+fn read_holdup(entry: Entry) -> Tons {
+  Tons.of(number_in(entry, entry.value)) else fail expected(entry, "0.01 to 1000", entry.value)
+}
+
+fn read_positive(entry: Entry) -> Positive {
+  Positive.of(number_in(entry, entry.value)) else fail expected(entry, "more than 0", entry.value)
+}
+
+fn read_return_seconds(entry: Entry) -> ReturnSeconds {
+  parse_seconds(entry.value) else fail expected(entry, "a whole number, from 1 up", entry.value)
+}
+
+fn parse_seconds(word: Str) -> ReturnSeconds? { ReturnSeconds.of(try word.to_int()) }
+
+fn parse_rate(word: Str) -> BreakageRate? { BreakageRate.of(try Millionths.read(word)) }
+
+fn parse_opening(word: Str) -> Opening? { Opening.of(try word.to_int()) }
+
+// In Spanish, 1.200 means twelve hundred. So a third place is refused, even if it's a zero.
+fn number_in(entry: Entry, word: Str) -> Hundredths {
+  places = word.cut('.').1?.size else 0
+  if places <= 2 and Hundredths.read(word) is some(number) { return number }
+  fail expected(entry, "a number, with up to 2 places after a point", word)
+}
+
+fn expected(entry: Entry, wanted: Str, found: Str) -> Mistake {
+  entry.mistake("expected {wanted}, but found \"{found}\"")
+}

@@ -1,0 +1,58 @@
+import ./samples { recipe, small_file, small_plant }
+
+test "a file gives the plant that it describes" {
+  expect read(small_file) == Plant {
+    ..small_plant(),
+    return_capacity: 50,
+    target: Target { sieve: 2, residue: 40 },
+    recipes: [
+      Recipe { ..recipe(soft: 50), name: "even" },
+      Recipe { ..recipe(soft: 100), name: "softest" },
+      Recipe { ..recipe(soft: 0), name: "hardest" },
+    ],
+  }
+}
+
+test "the bypass and the return line's capacity are optional" {
+  expect read(small_file.replace("bypass_percent = 0", "bypass_percent = 7.5")).bypass == 7.5
+  plant = read(small_file.replace("bypass_percent", "#").replace("return_capacity", "#"))
+  expect plant.bypass == 0 and plant.return_capacity is none
+}
+
+fn mistake_in(text: Str) -> Text {
+  _ = read(text) catch mistake { return "{mistake.line else 0}: {mistake.message}" }
+  "accepted"
+}
+
+fn after_replacing(right: Str, wrong: Str) -> Text { mistake_in(small_file.replace(right, wrong)) }
+
+test after_replacing {
+  "500 125 63", "500 125 125"                  => "2: sieves_um: 125 is given twice"
+  "500 125 63", "63 125 500"                   => "2: sieves_um: sizes must go from coarse to fine, but 125 comes after 63"
+  "500 125 63", ""                             => "2: sieves_um: expected at least one size"
+  "500 125 63", "500 125 0"                    => `2: sieves_um: expected a whole number of micrometers, from 1 up, but found "0"`
+  "holdup_t = 1", "holdup_t = 0"               => `3: holdup_t: expected 0.01 to 1000, but found "0"`
+  "holdup_t = 1", ""                           => `1: [circuit] needs a line for "holdup_t"`
+  "kw = 100", "kw = -1"                        => `4: power_kw: expected more than 0, but found "-1"`
+  "kw = 100", "kw = 1.200"                     => `4: power_kw: expected a number, with up to 2 places after a point, but found "1.200"`
+  "kw = 100", "kw = 1,5"                       => `4: power_kw: expected a number, with up to 2 places after a point, but found "1,5"`
+  "cut_um = 125", "cut_um = 100"               => `5: cut_um: expected one of the sizes in sieves_um, but found "100"`
+  "bypass_percent = 0", "bypass_percent = 100" => `6: bypass_percent: expected less than 100, but found "100"`
+  "seconds = 30", "seconds = 0"                => `7: return_seconds: expected a whole number, from 1 up, but found "0"`
+  "percent = 40", "percent = 101"              => `10: target_residue_percent: expected 0 to 100, but found "101"`
+  "100 0 0 0", "100 0 0"                       => "13: feed_percent: expected 4 values, one for each sieve and the pan, but found 3"
+  "= 1 1 1", "= 1 -1 1"                        => `14: breakage_per_minute: expected a rate from 0 to 60, with up to 6 places after a point, but found "-1"`
+  "50 30 20", "50 30 19.99"                    => "15: split 500: it adds up to 99.99%, and not 100%"
+  "50 30 20", "50 60 -10"                      => `15: split 500: expected 0 to 100, but found "-10"`
+  "63 = 100", "63 = 10 90"                     => "17: split 63: expected 1 value, one for each finer sieve and the pan, but found 2"
+  "split 63", "split 64"                       => "17: split 64: expected one of feed_percent, breakage_per_minute, split 500, split 125, split 63"
+  "hard = 50", "hard = 60"                     => "26: [recipe even] adds up to 110.00%, and not 100%"
+  "hard = 50", "sand = 50"                     => "27: sand: expected one of soft, hard"
+  "[recipe even]", "[recipe]"                  => "26: [recipe] should be [circuit], [mineral NAME] or [recipe NAME]"
+}
+
+test "a file needs a section of each kind" {
+  expect mistake_in("") == "0: there's no [circuit] section"
+  expect mistake_in(small_file.cut_text("[mineral").0) == "0: there's no [mineral NAME] section"
+  expect mistake_in(small_file.cut_text("[recipe").0) == "0: there's no [recipe NAME] section"
+}
