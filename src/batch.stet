@@ -1,0 +1,23 @@
+// Grinding one full charge with the mill closed.
+import ./blend { Blend }
+import ./breakage
+import ./plant { Hours, Plant, Recipe }
+
+pub data Batch { seconds: Size, charge: Blend, is_done: Bool }
+
+// Stops at the first second when the charge meets the target, or when the time is up.
+pub fn grind(plant: Plant, recipe: Recipe, hours: Hours) -> Batch {
+  claim result.is_done == result.charge.meets(plant.target)
+  claim result.is_done or result.seconds == hours * 3600
+
+  var charge = Blend.feed(plant, recipe, plant.holdup_mass()), seconds = 0
+  while seconds < hours * 3600 and not charge.meets(plant.target) {
+    for mineral, edit masses in charge.minerals {
+      breakage.grind(edit masses, plant.minerals[mineral].breakages)
+    }
+
+    seconds += 1
+  }
+
+  Batch { seconds, is_done: charge.meets(plant.target), charge }
+}
