@@ -3,7 +3,7 @@ import unicode { Align }
 import ./batch { Batch }
 import ./blend { Blend }
 import ./plant { Plant, Recipe }
-import ./units { Hundredths, Mass, ton }
+import ./units { Hundredths, Mass, to_float, ton }
 
 pub fn of_batch(plant: Plant, recipe: Recipe, batch: Batch) -> Text {
   time = duration(batch.seconds)
@@ -46,7 +46,7 @@ fn percent(part: Mass, total: Mass) -> Text {
 
 fn kwh_per_ton(plant: Plant, seconds: Size, ground: Mass) -> Text {
   if ground == 0 { return "-" }
-  kwh = F64(plant.power_kw.units) / 100.0 * F64(seconds) / 3600.0
+  kwh = to_float(plant.power_kw) * F64(seconds) / 3600.0
   (kwh / tons(ground)).to_fixed(2)
 }
 

@@ -9,6 +9,8 @@ pub const ton = 1_000_000_000_000
 pub type Hundredths = Decimal(2)
 pub type Millionths = Decimal(6)
 
+pub fn to_float(number: Hundredths) -> F64 { F64(number.units) / 100.0 }
+
 pub type Percent = Hundredths where 0 <= it <= 100
 
 // 100%, in a Percent's units.

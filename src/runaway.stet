@@ -1,0 +1,40 @@
+// The feed rate from which the returned load grows without end.
+//
+// Coarse material can only leave the circuit by breaking, and only breaks in the mill. So the mill
+// has to hold the feed rate times the time that the feed stays coarse. If that's all that it can
+// hold, or more, the rest piles up in the return line.
+import ./plant { FeedRate, Mineral, Plant, Recipe }
+import ./units { Percent, to_float }
+
+// In tons an hour. It's 0 if some coarse material never breaks, and infinite if none is coarse.
+pub fn limit(plant: Plant, recipe: Recipe) -> F64 {
+  var minutes = 0.0
+  for at, mineral in plant.minerals {
+    if recipe.has(at) {
+      minutes += fraction(recipe.minerals.percents[at]) * minutes_coarse(mineral, plant.cut)
+    }
+  }
+
+  60.0 * to_float(plant.holdup) / minutes
+}
+
+pub fn is_over_limit(plant: Plant, recipe: Recipe, rate: FeedRate) -> Bool {
+  to_float(rate) >= limit(plant, recipe)
+}
+
+// The mean time that a mineral's feed has to be ground before it passes the cut.
+fn minutes_coarse(mineral: Mineral, cut: Size) -> F64 {
+  var reaching = mineral.feed.percents.map(percent => fraction(percent)), minutes = 0.0
+  for class in 0..=cut {
+    if reaching[class] == 0.0 { continue }
+    breakage = mineral.breakages[class]
+    minutes += reaching[class] / (F64(breakage.rate.units) / 1e6)
+    for below, percent in breakage.fragments.percents {
+      reaching[class + 1 + below] += reaching[class] * fraction(percent)
+    }
+  }
+
+  minutes
+}
+
+fn fraction(percent: Percent) -> F64 { to_float(percent) / 100.0 }

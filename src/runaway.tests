@@ -1,0 +1,40 @@
+import ./circuit { Circuit }
+import ./samples { Sketch, mineral, recipe, small_plant, split }
+import ./units { ton }
+
+test "the limit is the holdup over the time that the feed stays coarse" {
+  expect limit(small_plant(), recipe(soft: 100)).is_near(40.0, 1e-9)
+  expect limit(small_plant(), recipe(soft: 0)).is_near(10.0, 1e-9)
+  expect limit(small_plant(), recipe(soft: 50)).is_near(16.0, 1e-9)
+  expect is_over_limit(small_plant(), recipe(soft: 100), 40)
+  expect not is_over_limit(small_plant(), recipe(soft: 100), 39.99)
+}
+
+test "a mineral that never breaks only matters if some of it is fed coarse" {
+  flint = mineral("flint", 0)
+  plant = Plant { ..small_plant(), minerals: [mineral("soft", 1), flint] }
+  expect limit(plant, recipe(soft: 99.99)) == 0.0
+  expect limit(plant, recipe(soft: 100)).is_near(40.0, 1e-9)
+
+  flour = Mineral { ..flint, feed: split([0, 0, 50, 50]) }
+  with_flour = Plant { ..plant, minerals: [mineral("soft", 1), flour] }
+  expect limit(with_flour, recipe(soft: 0)) == F64.infinity()
+}
+
+test "beyond the limit, the simulated load gains what the balance says it should" {
+  // The mill fills with the two coarse classes, which break at 60 t/h. If the load gains g t/h,
+  // their shares are 50 / (60 + g) and 1500 / (60 + g)^2. Those add up to 1 when g is 11.1.
+  var circuit = Circuit.empty(small_plant())
+  readings = circuit.run(small_plant(), recipe(soft: 100), 50, 600)
+  gained = F64(readings[599].returned - readings[539].returned) / F64(ton)
+  expect gained.is_near(11.1, 0.2)
+}
+
+test "over the limit, any plant's simulated load keeps rising" (sketch: Sketch) {
+  plant = sketch.plant()
+  if is_over_limit(plant, plant.recipes[0], 200) {
+    var circuit = Circuit.empty(plant)
+    readings = circuit.run(plant, plant.recipes[0], 200, 40)
+    expect readings[39].returned > readings[29].returned + readings[29].returned / 100
+  }
+}
