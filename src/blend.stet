@@ -24,6 +24,16 @@ pub fn Blend.minus(take self, part: Blend) -> Blend {
   self
 }
 
+// The sum of the differences in every class of every mineral.
+pub fn Blend.distance(self, other: Blend) -> Mass {
+  var distance = 0
+  for mineral, masses in @minerals {
+    for class, mass in masses { distance += (mass - other.minerals[mineral][class]).abs() }
+  }
+
+  distance
+}
+
 // What would stay on this sieve, if it were the only one.
 pub fn Blend.residue(self, sieve: Size) -> Mass { @minerals.sum(masses => masses[..=sieve].sum()) }
 

@@ -1,0 +1,90 @@
+// A run of the circuit at one feed rate, and the verdict on how it ended.
+import ./circuit { Circuit, Reading }
+import ./plant { FeedRate, Hours, Plant, Recipe }
+import ./runaway
+import ./units { Mass, ton }
+
+pub table Verdict | words: Str {
+  runs_away       | "runs away"
+  filling         | "mill still filling"
+  growing         | "load still growing"
+  settling        | "not yet settled"
+  steady          | "steady"
+}
+
+// One for each minute.
+pub type Readings = List<Reading> where it.size > 0
+
+pub type Trial {
+  pub readonly rate: FeedRate,
+  pub readonly readings: Readings,
+  // As the run left it.
+  pub readonly circuit: Circuit,
+  pub readonly verdict: Verdict,
+}
+  claim if @verdict is :steady { has_stopped_growing(@readings) }
+
+// The returned load ends no more than 0.01% and a milligram above any reading in the last quarter.
+pub spec fn has_stopped_growing(readings: [Reading]) -> Bool {
+  every minute in readings.size * 3 / 4..readings.size {
+    earlier = readings[minute].returned
+    (readings[readings.size - 1].returned - earlier - 1000) * 10_000 <= earlier
+  }
+}
+
+pub fn from_empty(plant: Plant, recipe: Recipe, rate: FeedRate, hours: Hours) -> Trial {
+  from_circuit(Circuit.empty(plant), plant, recipe, rate, hours)
+}
+
+pub fn from_circuit(
+  take circuit: Circuit,
+  plant: Plant,
+  recipe: Recipe,
+  rate: FeedRate,
+  hours: Hours,
+) -> Trial {
+  claim result.rate == rate
+  claim (result.verdict is :runs_away) == runaway.is_over_limit(plant, recipe, rate)
+
+  readings = circuit.run(plant, recipe, rate, hours * 60)
+  verdict = if runaway.is_over_limit(plant, recipe, rate) { :runs_away } else { judge(readings) }
+  Trial { rate, readings, circuit, verdict }
+}
+
+pub fn Trial.last(self) -> read Reading { @readings[@readings.size - 1] }
+
+// Only the last quarter counts, since every run begins by changing.
+fn judge(readings: Readings) -> Verdict {
+  claim if result is :steady { has_stopped_growing(readings) }
+  claim result is not :runs_away
+
+  recent = readings[readings.size * 3 / 4..]
+  last = readings[readings.size - 1]
+  if last.product.total() == 0 and last.returned == 0 { return :filling }
+  if recent.any(reading => last.returned - reading.returned > slack(reading.returned)) {
+    return :growing
+  }
+
+  if recent.all(reading => is_alike(reading, last)) { :steady } else { :settling }
+}
+
+// A level load isn't enough. If little is sent back, the product can still be drifting.
+fn is_alike(reading: Reading, last: Reading) -> Bool {
+  (reading.returned - last.returned).abs() <= slack(last.returned)
+    and reading.product.distance(last.product) <= slack(last.product.total())
+}
+
+const milligram = ton / 1_000_000_000
+
+// How far a mass may move and still count as level.
+fn slack(mass: Mass) -> Mass { mass / 10_000 + milligram }
+
+// How long the returned load takes to exceed what the return line can carry, to the minute above.
+pub fn Trial.minutes_to_overflow(self, plant: Plant) -> Size? {
+  capacity = try plant.return_capacity
+  minute = try @readings.find_where(reading => {
+    i128(reading.returned) * 3600 / plant.return_seconds > i128(capacity.units) * (ton / 100)
+  })
+
+  minute + 1
+}

@@ -1,0 +1,61 @@
+import ./blend { Blend }
+import ./plant { Mineral }
+import ./samples { mineral, recipe, small_plant, split }
+
+fn verdict_on_hard_mineral(rate: FeedRate, hours: Hours) -> Verdict {
+  from_empty(small_plant(), recipe(soft: 0), rate, hours).verdict
+}
+
+test verdict_on_hard_mineral {
+  0.5, 1 => :filling
+  5, 1   => :growing
+  5, 4   => :steady
+  9.9, 4 => :growing
+  10, 4  => :runs_away
+}
+
+test "a trace that never breaks is a runaway, though the run doesn't show it yet" {
+  plant = Plant {
+    ..small_plant(),
+    bypass: 90,
+    minerals: [mineral("soft", 60), mineral("flint", 0)],
+  }
+
+  trial = from_empty(plant, recipe(soft: 99.99), 1, 1)
+  expect trial.verdict == :runs_away
+}
+
+test "a mill that has only just filled isn't steady, even if nothing is sent back" {
+  flour = Mineral { ..mineral("flour", 0.01), feed: split([0, 0, 100, 0]) }
+  plant = Plant { ..small_plant(), minerals: [flour, flour] }
+  expect from_empty(plant, recipe(soft: 50), 1.1, 1).verdict == :settling
+  expect from_empty(plant, recipe(soft: 50), 1.1, 12).verdict == :steady
+}
+
+// The load is a ton, but for these changes in the last three of twelve minutes.
+fn verdict_on_changes(changes: [Int; 3]) -> Verdict {
+  product = Blend { minerals: [[0, ton]] }
+  judge(List.filled_by(12, minute => {
+    Reading { returned: ton + if minute < 9 { 0 } else { changes[minute - 9] }, product }
+  }))
+}
+
+test verdict_on_changes {
+  [0, 0, 0]                               => :steady
+  [0, 0, 100_001_000]                     => :steady
+  [0, 0, 100_001_001]                     => :growing
+  [0, -200_000_000, 0]                    => :growing
+  [0, 0, -200_000_000]                    => :settling
+  [500_000_000, 500_000_000, 500_000_000] => :steady
+}
+
+test "the return line overflows in the first minute that ends above its capacity" {
+  plant = Plant { ..small_plant(), return_capacity: 120 }
+  trial = from_empty(plant, recipe(soft: 0), 12, 1)
+  minutes = trial.minutes_to_overflow(plant) else panic("the load runs away")
+
+  // At 120 t/h for 30 seconds, a ton is on its way back.
+  expect trial.readings[minutes - 2].returned <= ton and trial.readings[minutes - 1].returned > ton
+  expect trial.minutes_to_overflow(small_plant()) is none
+  expect from_empty(plant, recipe(soft: 0), 5, 1).minutes_to_overflow(plant) is none
+}
