@@ -3,10 +3,11 @@ import cli
 import io
 import system
 import ./batch
-import ./plant { Hours, Plant, Recipe }
+import ./plant { FeedRate, Hours, Plant, Recipe }
 import ./plant_file
 import ./report
 import ./sections { Mistake }
+import ./trial
 
 // Predicts how a mill with a returning sieve grinds a blend of minerals.
 data Options {
@@ -16,7 +17,12 @@ data Options {
 }
 
 type Command =
-  | batch(recipe: Text)  // time one closed batch to the target fineness
+  | batch(recipe: Text)      // time one closed batch to the target fineness
+  | run(recipe: Text, Feed)  // feed the circuit at one rate, starting empty
+
+data Feed {
+  rate: FeedRate,  // the fresh feed, in tons an hour
+}
 
 Options is cli.Cli { plant as "PLANT", command as "COMMAND" }
 
@@ -29,6 +35,11 @@ fn answer(plant: Plant, command: Command, hours: Hours) -> Answer {
       recipe = find_recipe(plant, name)
       ground = batch.grind(plant, recipe, hours)
       Answer { report: report.of_batch(plant, recipe, ground), is_found: ground.is_done }
+    }
+    :run(name, feed) => {
+      recipe = find_recipe(plant, name)
+      run = trial.from_empty(plant, recipe, feed.rate, hours)
+      Answer { report: report.of_run(plant, recipe, run), is_found: true }
     }
   }
 }

@@ -37,12 +37,67 @@ test "batch says so if the target is out of reach" with scenarios {
   })
 }
 
+// The figures at the end were checked by solving the steady-state balance, without stepping it.
+test "run reports the end of the run, the mass balance and the history" with scenarios {
+  report = """
+    Feeding even at 8 t/h for 4 h, from empty
+
+    At the end     steady
+    Runaway limit  16.00 t/h
+    Returned load  8.00 t/h, 100% of the feed
+    Product        8.00 t/h
+    Residue        21.80%, which meets the target
+    Target         at most 40% over 63 µm
+    Grinding time  7.5 min
+    Energy         12.50 kWh/t
+
+    Residue, % over  500 µm  125 µm  63 µm
+    soft               0.00    0.00  12.63
+    hard               0.00    0.00  30.97
+    all together       0.00    0.00  21.80
+
+    Mineral  Fed, t  In mill, t  Returning, t  Product, t  Grinding time
+    soft     16.000       0.350         0.013      15.637        5.3 min
+    hard     16.000       0.650         0.053      15.297        9.7 min
+
+    After   Returned, t/h  Product, t/h  Residue, %
+    15 min           6.69          7.89       18.60
+    30 min           7.88          7.99       21.51
+    1 h              8.00          8.00       21.80
+    2 h              8.00          8.00       21.80
+    4 h              8.00          8.00       21.80
+
+    """
+  with_plant(small_file, () => {
+    expect run_command("plant run even --rate 8 --hours 4") == CommandResult { stdout: report }
+  })
+}
+
+test "run says when a runaway overflows the return line" with scenarios {
+  with_plant(small_file, () => {
+    report = run_command("plant run hardest --rate 12 --hours 1").stdout
+    expect report.contains("At the end     runs away\nRunaway limit  10.00 t/h\n")
+    expect report.contains("Return line    overflows after 12 min\n")
+    expect report.contains("Grinding time  -\n")
+  })
+}
+
+test "run gives no figures for a product that hasn't come yet" with scenarios {
+  with_plant(small_file, () => {
+    report = run_command("plant run even --rate 0.5 --hours 1").stdout
+    expect report.contains("At the end     mill still filling\n")
+    expect report.contains("Product        none\n") and not report.contains("Energy")
+  })
+}
+
 test "bad input exits with 2, and says what's wrong" with scenarios {
   with_plant(small_file, () => {
     expect run_command("absent batch even") == refusal("absent: no such file or folder")
     expect run_command("plant batch odd")
       == refusal("plant: there's no recipe \"odd\", only even, softest, hardest")
     expect run_command("plant batch even --hours 1001").exit_code == 2
+    expect run_command("plant run even --rate 0")
+      == refusal("--rate must be 0.01 to 1000 (see --help)")
   })
 }
 

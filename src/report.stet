@@ -2,7 +2,10 @@
 import unicode { Align }
 import ./batch { Batch }
 import ./blend { Blend }
+import ./circuit { Reading }
 import ./plant { Plant, Recipe }
+import ./runaway
+import ./trial { Trial }
 import ./units { Hundredths, Mass, to_float, ton }
 
 pub fn of_batch(plant: Plant, recipe: Recipe, batch: Batch) -> Text {
@@ -15,6 +18,109 @@ pub fn of_batch(plant: Plant, recipe: Recipe, batch: Batch) -> Text {
   title = "Batch of {plain(plant.holdup)} t of {recipe.name}\n"
   [title, summary, fineness(plant, recipe, batch.charge)].join("\n")
 }
+
+pub fn of_run(plant: Plant, recipe: Recipe, trial: Trial) -> Text {
+  time = duration(trial.readings.size * 60)
+  title = "Feeding {recipe.name} at {plain(trial.rate)} t/h for {time}, from empty\n"
+  var parts: List<Text> = [title, facts(end_of_run(plant, recipe, trial))]
+  if trial.last().product.total() > 0 { parts.push(fineness(plant, recipe, trial.last().product)) }
+  parts.push(mass_balance(plant, recipe, trial))
+  parts.push(history(plant, trial))
+  parts.join("\n")
+}
+
+// The figures for the run's last minute.
+fn end_of_run(plant: Plant, recipe: Recipe, trial: Trial) -> List<List<Text>> {
+  product = trial.last().product
+  returned = returned_rate(plant, trial.last())
+  circulating = (100.0 * returned / to_float(trial.rate)).to_fixed(0)
+  var rows: List<List<Text>> = [
+    ["At the end", trial.verdict.words],
+    ["Runaway limit", runaway_limit(plant, recipe)],
+    ["Returned load", "{returned.to_fixed(2)} t/h, {circulating}% of the feed"],
+  ]
+  if trial.minutes_to_overflow(plant) is some(minutes) {
+    rows.push(["Return line", "overflows after {duration(minutes * 60)}"])
+  }
+
+  if product.total() == 0 { return rows + [["Product", "none"]] }
+  outcome = if product.meets(plant.target) { "meets" } else { "misses" }
+  rows + [
+    ["Product", "{product_rate(trial.last()).to_fixed(2)} t/h"],
+    ["Residue", "{residue(product, plant.target.sieve)}%, which {outcome} the target"],
+    ["Target", target(plant)],
+    ["Grinding time", time_in_mill(trial, plant.holdup_mass(), product.total())],
+    ["Energy", "{kwh_per_ton(plant, 60, product.total())} kWh/t"],
+  ]
+}
+
+fn runaway_limit(plant: Plant, recipe: Recipe) -> Text {
+  limit = runaway.limit(plant, recipe)
+  if limit == 0.0 { return "0 t/h, since some coarse material never breaks" }
+  if limit.is_finite() {
+    "{limit.to_fixed(2)} t/h"
+  } else {
+    "none, since all the feed passes the cut"
+  }
+}
+
+// The mean over all passes through the mill. Little's law only gives it for a steady circuit.
+fn time_in_mill(trial: Trial, held: Mass, leaving_per_minute: Mass) -> Text {
+  if trial.verdict is not :steady or leaving_per_minute == 0 { return "-" }
+  "{(F64(held) / F64(leaving_per_minute)).to_fixed(1)} min"
+}
+
+fn mass_balance(plant: Plant, recipe: Recipe, trial: Trial) -> Text {
+  var rows: List<List<Text>> = [
+    ["Mineral", "Fed, t", "In mill, t", "Returning, t", "Product, t", "Grinding time"],
+  ]
+  for at, stock in trial.circuit.stocks {
+    if not recipe.has(at) { continue }
+    var row: List<Text> = [plant.minerals[at].name]
+    for mass in [stock.fed.sum(), stock.mill.sum(), stock.returning.sum(), stock.product.sum()] {
+      row.push(tons(mass).to_fixed(3))
+    }
+
+    row.push(time_in_mill(trial, stock.mill.sum(), trial.last().product.mineral_total(at)))
+    rows.push(row)
+  }
+
+  columns(rows)
+}
+
+fn history(plant: Plant, trial: Trial) -> Text {
+  var rows: List<List<Text>> = [["After", "Returned, t/h", "Product, t/h", "Residue, %"]]
+  for minutes in doubling_minutes(trial.readings.size) {
+    reading = trial.readings[minutes - 1]
+    rows.push([
+      duration(minutes * 60),
+      returned_rate(plant, reading).to_fixed(2),
+      product_rate(reading).to_fixed(2),
+      residue(reading.product, plant.target.sieve),
+    ])
+  }
+
+  columns(rows)
+}
+
+// The times to list. A circuit changes fastest at first, so they double until the last one.
+fn doubling_minutes(last: Size) -> List<Size> {
+  var times = List<Size>(), minutes = 15
+  while minutes < last {
+    times.push(minutes)
+    minutes *= 2
+  }
+
+  times + [last]
+}
+
+// In tons an hour.
+fn returned_rate(plant: Plant, reading: Reading) -> F64 {
+  tons(reading.returned) * 3600.0 / F64(plant.return_seconds)
+}
+
+// In tons an hour.
+fn product_rate(reading: Reading) -> F64 { tons(reading.product.total()) * 60.0 }
 
 fn target(plant: Plant) -> Text {
   "at most {plain(plant.target.residue)}% over {plant.sieves.openings[plant.target.sieve]} µm"
