@@ -1,0 +1,82 @@
+// The search for the highest feed rate that the circuit can keep up.
+import ./circuit { Reading }
+import ./plant { FeedRate, Hours, Plant, Recipe }
+import ./runaway
+import ./trial { Trial, Verdict, has_stopped_growing }
+import ./units { Hundredths }
+
+pub type Objection = unsteady(Verdict) | overflows | too_coarse
+
+// How the run at one rate ended.
+pub data Attempt { rate: FeedRate, last: Reading, objection: Objection? }
+
+pub data Advice {
+  // The rates that were tried in wide steps, from the highest down.
+  survey: List<Attempt> = [],
+  // The lowest rate that was refused above the best one.
+  refused: Attempt? = none,
+  best: Trial? = none,
+}
+
+// Rates that are too low are refused as well, as they don't settle in time. So this steps down from
+// the runaway limit until a rate is accepted, and only then narrows the gap by halves.
+pub fn search(plant: Plant, recipe: Recipe, hours: Hours) -> Advice {
+  // What's recommended is a full run from empty at that very rate, and nothing between two runs.
+  claim if result.best is some(best) {
+    identical(best, trial.from_empty(plant, recipe, best.rate, hours))
+  }
+
+  claim if result.best is some(best) { is_safe(plant, recipe, best) }
+
+  var advice = Advice {}, rate = highest_rate_to_try(plant, recipe)
+  loop {
+    attempt = advice.try_rate(plant, recipe, rate, hours)
+    advice.survey.push(attempt)
+    if attempt.objection is none or attempt.objection == :unsteady(:filling) { break }
+    rate = FeedRate.of(rate - rate.div(10, :up)) else break
+  }
+
+  while advice.untried_between() is some(between) {
+    _ = advice.try_rate(plant, recipe, between, hours)
+  }
+
+  advice
+}
+
+spec fn is_safe(plant: Plant, recipe: Recipe, run: Trial) -> Bool {
+  has_stopped_growing(run.readings)
+    and not runaway.is_over_limit(plant, recipe, run.rate)
+    and run.last().product.meets(plant.target)
+}
+
+// The first rate that runs away, if a FeedRate can be that high.
+fn highest_rate_to_try(plant: Plant, recipe: Recipe) -> FeedRate {
+  Hundredths.units((100.0 * runaway.limit(plant, recipe)).ceil().to_int_clamped(1, 100_000))
+}
+
+fn Advice.try_rate(
+  edit self,
+  plant: Plant,
+  recipe: Recipe,
+  rate: FeedRate,
+  hours: Hours,
+) -> Attempt {
+  run = trial.from_empty(plant, recipe, rate, hours)
+  attempt = Attempt { rate, last: run.last(), objection: objection_to(plant, run) }
+  if attempt.objection is none { @best = run } else { @refused = attempt }
+  attempt
+}
+
+// The rate halfway between the best and the refused one, until they're next to each other.
+fn Advice.untried_between(self) -> FeedRate? {
+  low = try @best?.rate
+  high = try @refused?.rate
+  if high - low > 0.01 { (low + high).div(2, :down) } else { none }
+}
+
+fn objection_to(plant: Plant, run: Trial) -> Objection? {
+  if run.verdict is not :steady { return :unsteady(run.verdict) }
+  if run.minutes_to_overflow(plant) is not none { return :overflows }
+  if not run.last().product.meets(plant.target) { return :too_coarse }
+  none
+}

@@ -1,0 +1,56 @@
+import ./circuit { Circuit }
+import ./plant { Mineral, Target }
+import ./samples { Sketch, mineral, recipe, small_plant, split }
+
+// The recommended rate, and what's wrong with the next one up.
+fn outcome(plant: Plant, hours: Hours) -> (FeedRate?, Objection?) {
+  advice = search(plant, recipe(soft: 0), hours)
+  if advice.best is some(best) and advice.refused is some(refused) {
+    expect refused.rate == best.rate + 0.01
+  }
+
+  (advice.best?.rate, advice.refused?.objection)
+}
+
+test "with nothing else in the way, it stops where the load no longer settles in time" {
+  (some(rate), objection) = outcome(small_plant(), 4) else panic("5 t/h settles")
+  expect 5 < rate < 10 and objection == :unsteady(:growing)
+
+  (some(longer), _) = outcome(small_plant(), 8) else panic("5 t/h settles")
+  expect rate < longer < 10
+}
+
+test "the return line's capacity limits the rate" {
+  // At a feed of f t/h, f * f / (10 - f) is returned. That's 5.03 at 5.01 t/h, and 5.06 at 5.02.
+  expect outcome(Plant { ..small_plant(), return_capacity: 5.04 }, 4) == (5.01, :overflows)
+}
+
+test "the target limits the rate" {
+  // At 5 t/h, the residue is 0.6 * 10 / (15 + 10), which is 24%.
+  plant = Plant { ..small_plant(), target: Target { sieve: 2, residue: 24.02 } }
+  expect outcome(plant, 4) == (5, :too_coarse)
+}
+
+test "nothing is recommended if the run is too short for any rate to settle" {
+  expect outcome(Plant { ..small_plant(), return_seconds: 3600 }, 1) == (none, :unsteady(:filling))
+}
+
+test "nothing is recommended if some coarse material never breaks" {
+  plant = Plant { ..small_plant(), minerals: [mineral("soft", 1), mineral("flint", 0)] }
+  expect outcome(plant, 1) == (none, :unsteady(:runs_away))
+}
+
+test "a feed that can't run away is tried from the highest rate there is" {
+  flour = Mineral { ..mineral("flour", 1), feed: split([0, 0, 0, 100]) }
+  expect outcome(Plant { ..small_plant(), minerals: [flour, flour] }, 1) == (1000, none)
+}
+
+test "a recommended rate can be kept up for much longer than it was tried" (sketch: Sketch) {
+  set_time_limit(120s)
+  plant = sketch.plant()
+  if search(plant, plant.recipes[0], 1).best is some(best) {
+    var circuit = Circuit.empty(plant)
+    later = circuit.run(plant, plant.recipes[0], best.rate, 300)[299].returned
+    expect later <= best.last().returned + best.last().returned / 1000 + 1000
+  }
+}
