@@ -5,6 +5,7 @@ import system
 import ./batch
 import ./plant { FeedRate, Hours, Plant, Recipe }
 import ./plant_file
+import ./recommend
 import ./report
 import ./sections { Mistake }
 import ./trial
@@ -19,6 +20,7 @@ data Options {
 type Command =
   | batch(recipe: Text)      // time one closed batch to the target fineness
   | run(recipe: Text, Feed)  // feed the circuit at one rate, starting empty
+  | recommend(recipe: Text)  // find the highest feed rate that settles and meets the target
 
 data Feed {
   rate: FeedRate,  // the fresh feed, in tons an hour
@@ -40,6 +42,12 @@ fn answer(plant: Plant, command: Command, hours: Hours) -> Answer {
       recipe = find_recipe(plant, name)
       run = trial.from_empty(plant, recipe, feed.rate, hours)
       Answer { report: report.of_run(plant, recipe, run), is_found: true }
+    }
+    :recommend(name) => {
+      recipe = find_recipe(plant, name)
+      advice = recommend.search(plant, recipe, hours)
+      is_found = advice.best is not none
+      Answer { report: report.of_advice(plant, recipe, hours, advice), is_found }
     }
   }
 }

@@ -90,6 +90,43 @@ test "run gives no figures for a product that hasn't come yet" with scenarios {
   })
 }
 
+test "recommend gives a rate, what limits it, and the rates that it tried" with scenarios {
+  // At a feed of f t/h, f * f / (16 - f) is returned, which passes 50 t/h just after 12.74.
+  report = """
+    Feed rate for even, from runs of 4 h
+
+    Recommended    12.74 t/h
+    Next rate up   12.75 t/h: return line overflows
+    At the end     steady
+    Runaway limit  16.00 t/h
+    Returned load  49.79 t/h, 391% of the feed
+    Product        12.74 t/h
+    Residue        39.51%, which meets the target
+    Target         at most 40% over 63 µm
+    Grinding time  4.7 min
+    Energy         7.85 kWh/t
+
+    Feed, t/h  Returned, t/h  Residue, %  At the end
+        16.00         408.91       55.21  runs away
+        14.40         127.93       48.24  load still growing
+        12.96          55.25       40.55  load still growing
+        11.66          31.33       34.76  steady, and on target
+
+    """
+  with_plant(small_file, () => {
+    expect run_command("plant recommend even --hours 4") == CommandResult { stdout: report }
+  })
+}
+
+test "recommend exits with 1 if no rate settles" with scenarios {
+  with_plant(small_file.replace("return_seconds = 30", "return_seconds = 3600"), () => {
+    result = run_command("plant recommend even --hours 1")
+    expect result.exit_code == 1
+    expect result.stdout.contains("Recommended    none of the rates tried\n")
+    expect result.stdout.contains("a longer run (--hours) may settle")
+  })
+}
+
 test "bad input exits with 2, and says what's wrong" with scenarios {
   with_plant(small_file, () => {
     expect run_command("absent batch even") == refusal("absent: no such file or folder")

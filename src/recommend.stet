@@ -10,6 +10,10 @@ pub type Objection = unsteady(Verdict) | overflows | too_coarse
 // How the run at one rate ended.
 pub data Attempt { rate: FeedRate, last: Reading, objection: Objection? }
 
+pub fn Attempt.needed_more_time(self) -> Bool {
+  @objection is some(:unsteady(verdict)) and verdict is not :runs_away
+}
+
 pub data Advice {
   // The rates that were tried in wide steps, from the highest down.
   survey: List<Attempt> = [],

@@ -3,10 +3,13 @@ import unicode { Align }
 import ./batch { Batch }
 import ./blend { Blend }
 import ./circuit { Reading }
-import ./plant { Plant, Recipe }
+import ./plant { Hours, Plant, Recipe }
+import ./recommend { Advice, Attempt }
 import ./runaway
 import ./trial { Trial }
 import ./units { Hundredths, Mass, to_float, ton }
+
+const longer_run_hint: List<Text> = ["Hint", "a longer run (--hours) may settle"]
 
 pub fn of_batch(plant: Plant, recipe: Recipe, batch: Batch) -> Text {
   time = duration(batch.seconds)
@@ -27,6 +30,49 @@ pub fn of_run(plant: Plant, recipe: Recipe, trial: Trial) -> Text {
   parts.push(mass_balance(plant, recipe, trial))
   parts.push(history(plant, trial))
   parts.join("\n")
+}
+
+pub fn of_advice(plant: Plant, recipe: Recipe, hours: Hours, advice: Advice) -> Text {
+  var rows = List<List<Text>>()
+  if advice.best is some(best) {
+    rows.push(["Recommended", "{best.rate} t/h"])
+    if advice.refused is some(next) {
+      rows.push(["Next rate up", "{next.rate} t/h: {how_it_ended(next)}"])
+    }
+
+    rows.append(end_of_run(plant, recipe, best))
+  } else {
+    rows.push(["Recommended", "none of the rates tried"])
+    rows.push(["Runaway limit", runaway_limit(plant, recipe)])
+    rows.push(["Target", target(plant)])
+    if advice.survey.any(attempt => attempt.needed_more_time()) { rows.push(longer_run_hint) }
+  }
+
+  title = "Feed rate for {recipe.name}, from runs of {hours} h\n"
+  [title, facts(rows), survey(plant, advice.survey)].join("\n")
+}
+
+fn survey(plant: Plant, attempts: [Attempt]) -> Text {
+  var rows: List<List<Text>> = [["Feed, t/h", "Returned, t/h", "Residue, %", "At the end"]]
+  for attempt in attempts {
+    rows.push([
+      attempt.rate.text(),
+      returned_rate(plant, attempt.last).to_fixed(2),
+      residue(attempt.last.product, plant.target.sieve),
+      how_it_ended(attempt),
+    ])
+  }
+
+  unicode.format_table(rows, [:right, :right, :right])
+}
+
+fn how_it_ended(attempt: Attempt) -> Str {
+  objection = attempt.objection else return "steady, and on target"
+  match objection {
+    :unsteady(verdict) => verdict.words
+    :overflows => "return line overflows"
+    :too_coarse => "product too coarse"
+  }
 }
 
 // The figures for the run's last minute.
