@@ -1,0 +1,57 @@
+import ./plant { Mineral }
+import ./samples { mineral, recipe, small_plant, split }
+import ./units { Percent, ton }
+
+fn stage(soft: Percent, rate: FeedRate) -> Stage { Stage { recipe: recipe(soft), rate } }
+
+test "with nothing sent back, the old recipe washes out as it would from a stirred tank" {
+  flour = Mineral { ..mineral("flour", 1), feed: split([0, 0, 0, 100]) }
+  plant = Plant { ..small_plant(), minerals: [flour, flour] }
+
+  // The mill holds 10 minutes of feed, so 1% is left after 10 * ln 100 = 46.05 minutes.
+  mixed = run(plant, stage(100, 6), stage(0, 6), 1, 4).mixed else panic("it settles")
+  expect mixed.minutes == 46
+  expect (mixed.mass - 46 * ton / 10).abs() < ton / 1_000_000
+}
+
+test "a hard mineral lingers longer than a soft one" {
+  hard_leaves = run(small_plant(), stage(0, 5), stage(100, 5), 0.5, 4).mixed
+  soft_leaves = run(small_plant(), stage(100, 5), stage(0, 5), 0.5, 4).mixed
+  expect (hard_leaves else panic("it settles")).minutes
+    > (soft_leaves else panic("it settles")).minutes
+}
+
+test "keeping the recipe leaves nothing mixed" {
+  expect run(small_plant(), stage(50, 8), stage(50, 8), 0.01, 4).mixed
+    == Mixed { minutes: 0, mass: 0 }
+}
+
+test "a change of rate alone upsets the blend, as the hard mineral builds up" {
+  mixed = run(small_plant(), stage(50, 4), stage(50, 12), 0.5, 8).mixed else panic("it settles")
+  expect mixed.minutes > 0
+}
+
+test "there's no time if either recipe runs away, however wide the tolerance" {
+  expect run(small_plant(), stage(100, 12), stage(0, 12), 100, 2).mixed is none
+  expect run(small_plant(), stage(0, 12), stage(100, 12), 100, 2).mixed is none
+}
+
+// The first mineral's grams in each minute's kilogram, against a recipe of 50% and half a point.
+fn minutes_mixed(grams: [Mass]) -> Size {
+  readings = grams.map(first => {
+    Reading { returned: 0, product: Blend { minerals: [[first], [1000 - first]] } }
+  })
+
+  minutes_until_always(readings, product => is_clean(product, recipe(soft: 50), 0.5))
+}
+
+test minutes_mixed {
+  [495, 500, 505]      => 0
+  [600, 506, 505]      => 2
+  [600, 500, 494, 500] => 3
+  [500, 500, 400]      => 3
+}
+
+test "a minute with no output isn't clean" {
+  expect not is_clean(Blend { minerals: [[0], [0]] }, recipe(soft: 50), 100)
+}
