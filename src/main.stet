@@ -3,6 +3,7 @@ import cli
 import io
 import system
 import ./batch
+import ./changeover { Stage, Tolerance }
 import ./plant { FeedRate, Hours, Plant, Recipe }
 import ./plant_file
 import ./recommend
@@ -18,12 +19,19 @@ data Options {
 }
 
 type Command =
-  | batch(recipe: Text)      // time one closed batch to the target fineness
+  | batch(recipe: Text)  // time one closed batch to the target fineness
   | run(recipe: Text, Feed)  // feed the circuit at one rate, starting empty
   | recommend(recipe: Text)  // find the highest feed rate that settles and meets the target
+  | change(from: Text, to: Text, Switch)  // time the mixed output after a change of recipe
 
 data Feed {
   rate: FeedRate,  // the fresh feed, in tons an hour
+}
+
+data Switch {
+  rate: FeedRate,              // the fresh feed, in tons an hour
+  new_rate: FeedRate?,         // the feed after the change, if it differs
+  tolerance: Tolerance = 0.5,  // percentage points that a mineral may be off its recipe
 }
 
 Options is cli.Cli { plant as "PLANT", command as "COMMAND" }
@@ -48,6 +56,13 @@ fn answer(plant: Plant, command: Command, hours: Hours) -> Answer {
       advice = recommend.search(plant, recipe, hours)
       is_found = advice.best is not none
       Answer { report: report.of_advice(plant, recipe, hours, advice), is_found }
+    }
+    :change(old_name, new_name, switch) => {
+      from = Stage { recipe: find_recipe(plant, old_name), rate: switch.rate }
+      to = Stage { recipe: find_recipe(plant, new_name), rate: switch.new_rate else switch.rate }
+      change = changeover.run(plant, from, to, switch.tolerance, hours)
+      is_found = change.mixed is not none
+      Answer { report: report.of_change(plant, from, to, switch.tolerance, change), is_found }
     }
   }
 }

@@ -127,6 +127,43 @@ test "recommend exits with 1 if no rate settles" with scenarios {
   })
 }
 
+test "change gives the time, the tons and each mineral's share meanwhile" with scenarios {
+  report = """
+    Changing from softest at 20 t/h to even at 8 t/h
+
+    Mixed output  28 min, 3.83 t
+    Tolerance     ±1 on each mineral's percentage
+    Before        20.00 t/h returned, residue 24.00%, which meets the target
+    After         8.00 t/h returned, residue 21.80%, which meets the target
+
+    Product, %       soft    hard
+    at the change  100.00    0.00
+    after 15 min    60.80   39.20
+    after 29 min    50.85   49.15
+    new recipe      50.00   50.00
+    off it for     28 min  28 min
+
+    """
+  with_plant(small_file, () => {
+    expect run_command("plant change softest even --rate 20 --new-rate 8 --hours 4 --tolerance 1")
+      == CommandResult { stdout: report }
+  })
+}
+
+test "change gives no time unless both recipes settle" with scenarios {
+  with_plant(small_file, () => {
+    too_fast = run_command("plant change softest hardest --rate 20 --hours 2")
+    expect too_fast.exit_code == 1
+    expect too_fast.stdout.contains("Mixed output  can't tell")
+    expect too_fast.stdout.contains("After         runs away\nReturn line   overflows 5 min after")
+
+    too_short = run_command("plant change even softest --rate 8 --hours 1")
+    expect too_short.exit_code == 1
+    expect too_short.stdout.contains("Before        load still growing\n")
+    expect too_short.stdout.contains("a longer run (--hours) may settle")
+  })
+}
+
 test "bad input exits with 2, and says what's wrong" with scenarios {
   with_plant(small_file, () => {
     expect run_command("absent batch even") == refusal("absent: no such file or folder")

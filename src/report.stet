@@ -2,6 +2,7 @@
 import unicode { Align }
 import ./batch { Batch }
 import ./blend { Blend }
+import ./changeover { Changeover, Stage, Tolerance }
 import ./circuit { Reading }
 import ./plant { Hours, Plant, Recipe }
 import ./recommend { Advice, Attempt }
@@ -75,6 +76,81 @@ fn how_it_ended(attempt: Attempt) -> Str {
   }
 }
 
+pub fn of_change(
+  plant: Plant,
+  from: Stage,
+  to: Stage,
+  tolerance: Tolerance,
+  change: Changeover,
+) -> Text {
+  title = "Changing from {stage(from)} to {stage(to)}\n"
+  var rows: List<List<Text>> = [
+    ["Mixed output", mixed_output(change)],
+    ["Tolerance", "±{plain(tolerance)} on each mineral's percentage"],
+    ["Before", end_of_stage(plant, change.before)],
+    ["After", end_of_stage(plant, change.after)],
+  ]
+  if change.after.minutes_to_overflow(plant) is some(minutes) {
+    rows.push(["Return line", "overflows {duration(minutes * 60)} after the change"])
+  }
+
+  if change.mixed is some(mixed) {
+    [title, facts(rows), composition(plant, to, tolerance, change, mixed.minutes)].join("\n")
+  } else {
+    runs_away = change.before.verdict is :runs_away or change.after.verdict is :runs_away
+    rows.push(
+      if runs_away { ["Hint", "recommend finds a rate that settles"] } else { longer_run_hint }
+    )
+    [title, facts(rows)].join("\n")
+  }
+}
+
+fn stage(feed: Stage) -> Text { "{feed.recipe.name} at {plain(feed.rate)} t/h" }
+
+fn mixed_output(change: Changeover) -> Text {
+  mixed = change.mixed else return "can't tell, since the output doesn't settle on both recipes"
+  "{duration(mixed.minutes * 60)}, {tons(mixed.mass).to_fixed(2)} t"
+}
+
+fn end_of_stage(plant: Plant, trial: Trial) -> Text {
+  if trial.verdict is not :steady { return trial.verdict.words }
+  returned = returned_rate(plant, trial.last()).to_fixed(2)
+  "{returned} t/h returned, residue {judged_residue(plant, trial.last().product)}"
+}
+
+// Each mineral's share of the product, from the change until the first clean minute.
+fn composition(
+  plant: Plant,
+  to: Stage,
+  tolerance: Tolerance,
+  change: Changeover,
+  mixed_minutes: Size,
+) -> Text {
+  var rows: List<List<Text>> = [mineral_row(plant, "Product, %", at => plant.minerals[at].name)]
+  rows.push(share_row(plant, "at the change", change.before.last().product))
+  for minutes in doubling_minutes(mixed_minutes + 1) {
+    product = change.after.readings[minutes - 1].product
+    rows.push(share_row(plant, "after {duration(minutes * 60)}", product))
+  }
+
+  rows.push(mineral_row(plant, "new recipe", at => to.recipe.minerals.percents[at].text()))
+  rows.push(mineral_row(plant, "off it for", at => {
+    duration(changeover.mineral_lag(change.after, to.recipe, at, tolerance) * 60)
+  }))
+
+  columns(rows)
+}
+
+fn share_row(plant: Plant, label: Str, product: Blend) -> List<Text> {
+  mineral_row(plant, label, at => percent(product.mineral_total(at), product.total()))
+}
+
+fn mineral_row(plant: Plant, label: Str, cell: fn(Size) -> Text) -> List<Text> {
+  var row: List<Text> = [label]
+  for at in 0..plant.minerals.size { row.push(cell(at)) }
+  row
+}
+
 // The figures for the run's last minute.
 fn end_of_run(plant: Plant, recipe: Recipe, trial: Trial) -> List<List<Text>> {
   product = trial.last().product
@@ -90,14 +166,18 @@ fn end_of_run(plant: Plant, recipe: Recipe, trial: Trial) -> List<List<Text>> {
   }
 
   if product.total() == 0 { return rows + [["Product", "none"]] }
-  outcome = if product.meets(plant.target) { "meets" } else { "misses" }
   rows + [
     ["Product", "{product_rate(trial.last()).to_fixed(2)} t/h"],
-    ["Residue", "{residue(product, plant.target.sieve)}%, which {outcome} the target"],
+    ["Residue", judged_residue(plant, product)],
     ["Target", target(plant)],
     ["Grinding time", time_in_mill(trial, plant.holdup_mass(), product.total())],
     ["Energy", "{kwh_per_ton(plant, 60, product.total())} kWh/t"],
   ]
+}
+
+fn judged_residue(plant: Plant, product: Blend) -> Text {
+  outcome = if product.meets(plant.target) { "meets" } else { "misses" }
+  "{residue(product, plant.target.sieve)}%, which {outcome} the target"
 }
 
 fn runaway_limit(plant: Plant, recipe: Recipe) -> Text {
