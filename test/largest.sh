@@ -1,0 +1,58 @@
+#!/bin/sh
+# Runs the built program, $PROGRAM, at the limits of what it accepts.
+set -eu
+
+# Runs the program, and checks its exit code and one line of its report.
+expect() {
+  expected_code=$1
+  expected_text=$2
+  shift 2
+  code=0
+  "$PROGRAM" "$@" > out || code=$?
+  if [ "$code" != "$expected_code" ] || ! grep -qF -- "$expected_text" out; then
+    echo "$*: expected $expected_code and '$expected_text', but got $code: $(cat out)"
+    exit 1
+  fi
+}
+
+# Prints a plant with this holdup and return time, in which flint never breaks.
+plant() {
+  cat <<END
+[circuit]
+sieves_um = 9223372036854775807 1
+holdup_t = $1
+power_kw = 92233720368547758.07
+cut_um = 1
+bypass_percent = 99.99
+return_seconds = $2
+return_capacity_t_per_h = 92233720368547758.07
+target_um = 1
+target_residue_percent = 0
+[mineral flint]
+feed_percent = 100 0 0
+breakage_per_minute = 0 0
+split 9223372036854775807 = 100 0
+split 1 = 100
+[mineral chalk]
+feed_percent = 100 0 0
+breakage_per_minute = 60 60
+split 9223372036854775807 = 0 100
+split 1 = 100
+[recipe flint]
+flint = 100
+[recipe chalk]
+chalk = 100
+END
+}
+
+plant 1000 1 > huge
+plant 0.01 9223372036854775807 > slow
+
+# A million tons pile up in each run, and all of them are accounted for.
+expect 0 'flint    1000000.000    1000.000    999000.000       0.000' huge run flint --rate 1000 --hours 1000
+expect 1 'After         runs away' huge change flint flint --rate 1000 --hours 1000
+expect 1 'After         runs away' slow change chalk flint --rate 1000 --hours 1000
+expect 0 'load still growing' slow run chalk --rate 0.01 --hours 1000
+expect 1 'target not reached in 1000 h' huge batch flint --hours 1000
+expect 1 'never breaks' huge recommend flint --hours 1000
+expect 0 'Recommended' huge recommend chalk --hours 1000
