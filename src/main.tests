@@ -127,6 +127,30 @@ test "recommend exits with 1 if no rate settles" with scenarios {
   })
 }
 
+test "recommend names the target when that's what limits the rate" with scenarios {
+  // The hard mineral leaves 24% at 5 t/h.
+  with_plant(small_file.replace("percent = 40", "percent = 24.02"), () => {
+    report = run_command("plant recommend hardest --hours 4").stdout
+    expect report.contains("Recommended    5.00 t/h\nNext rate up   5.01 t/h: product too coarse\n")
+  })
+}
+
+test "the report explains a runaway limit of zero, or none at all" (is_fine: Bool) with scenarios {
+  unbreakable = small_file.replace("0.25 0.25 0.25", "0 0 0")
+  with_plant(
+    if is_fine { unbreakable.replace("100 0 0 0", "0 0 0 100") } else { unbreakable },
+    () => {
+      expect run_command("plant recommend even --hours 1").stdout.contains(
+        if is_fine {
+          "Runaway limit  none, since all the feed passes the cut\n"
+        } else {
+          "Runaway limit  0 t/h, since some coarse material never breaks\n"
+        }
+      )
+    },
+  )
+}
+
 test "change gives the time, the tons and each mineral's share meanwhile" with scenarios {
   report = """
     Changing from softest at 20 t/h to even at 8 t/h

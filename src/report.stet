@@ -277,7 +277,6 @@ fn percent(part: Mass, total: Mass) -> Text {
 }
 
 fn kwh_per_ton(plant: Plant, seconds: Size, ground: Mass) -> Text {
-  if ground == 0 { return "-" }
   kwh = to_float(plant.power_kw) * F64(seconds) / 3600.0
   (kwh / tons(ground)).to_fixed(2)
 }
