@@ -20,3 +20,21 @@
 4. A feed rate whose returned load is still growing at the end is never recommended.
 5. Output is never called clean while some of it is still off the new recipe.
 6. A batch is never called done while it's coarser than the target.
+
+## Other rules
+- Sieves that aren't listed from coarse to fine are refused and not sorted. Their sizes are whole
+  micrometers, and the cut and the target have to be among them.
+- Percentages have to add up to exactly 100. They're never scaled to fit.
+- A number in the file has at most two places, or six for a breakage rate. So a power of `1.200`,
+  which is twelve hundred in Spanish, is refused and not read as 1.2.
+- The holdup and the feed rate go from 0.01 to 1,000, and a bypass of 100% is refused.
+- A key that's unknown or repeated is refused. Names are matched exactly, including their case.
+- A batch's charge is the holdup. Every other run starts with an empty circuit.
+- A run's figures are those of its last minute. It's "steady" only if the product, as well as the
+  returned load, has stayed within 0.01% for the last quarter. Until then it has no grinding time.
+- A return line that overflows is reported, but the run goes on as if it hadn't.
+- `run` exits with 0 even for a runaway, since that's its answer.
+- `recommend` steps down from the runaway limit by 10% at a time, and then narrows to 0.01 t/h. It can
+  miss a band of good rates that's narrower than a step, and it adds no safety margin.
+- `change` runs each recipe for `--hours`, and gives a time only if both end steady. The time is in
+  whole minutes, and goes by the minerals' shares alone, and not by fineness.
