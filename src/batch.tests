@@ -1,5 +1,6 @@
+import ./model { Model, tons }
 import ./plant { Target }
-import ./samples { mineral, recipe, small_plant }
+import ./samples { Sketch, mineral, recipe, small_plant, tile_works }
 import ./units { Percent, ton }
 
 fn leaving_on_top_sieve(residue: Percent) -> Plant {
@@ -22,4 +23,27 @@ test "a mineral that doesn't break keeps the batch from finishing" {
   plant = Plant { ..leaving_on_top_sieve(10), minerals: [mineral("soft", 1), mineral("flint", 0)] }
   batch = grind(plant, recipe(soft: 89), 2)
   expect not batch.is_done and batch.seconds == 7200
+}
+
+// Compares every class of every mineral with the model, after just as many seconds.
+fn expect_like_model(plant: Plant, recipe: Recipe) {
+  batch = grind(plant, recipe, 1)
+  var model = Model.empty(plant)
+  model.feed(plant, recipe, F64(plant.holdup.units) / 100.0)
+  for _ in 0..batch.seconds { model.grind(plant) }
+  for m, masses in model.mill {
+    for i, mass in masses { expect tons(batch.charge.minerals[m][i]).is_near(mass, 1e-7) }
+  }
+}
+
+test "a batch matches a model in floats" (sketch: Sketch) {
+  plant = sketch.plant()
+  expect_like_model(
+    Plant { ..plant, target: Target { ..plant.target, residue: 5 } },
+    plant.recipes[0],
+  )
+}
+
+test "the tile works' batches match the model" {
+  expect_like_model(tile_works(), tile_works().recipes[each(0, 1)])
 }

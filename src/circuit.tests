@@ -1,57 +1,19 @@
-import ./samples { Sketch, recipe, small_plant }
-import ./units { Percent, ton }
+import ./model { Model, tons }
+import ./samples { Sketch, recipe, small_plant, tile_works }
+import ./units { ton }
 
-fn tons(mass: Int) -> F64 { F64(mass) / F64(ton) }
-
-fn fraction(percent: Percent) -> F64 { F64(percent.units) / 10_000.0 }
-
-// The population balance in floats, written from its equations. It's indexed by mineral and class.
-data Model { mill: [[F64; 4]; 2], returning: [[F64; 4]; 2], product: [[F64; 4]; 2] }
-
-fn Model.step(edit self, plant: Plant, rate: F64) {
-  var in_mill = 0.0
-  for m, mineral in plant.minerals {
-    for i in 0..4 {
-      share = fraction(plant.recipes[0].minerals.percents[m]) * fraction(mineral.feed.percents[i])
-      back = @returning[m][i] / F64(plant.return_seconds)
-      @returning[m][i] -= back
-      @mill[m][i] += rate / 3600.0 * share + back
-      in_mill += @mill[m][i]
-    }
+// Feeds each recipe in turn at 36 t/h, and compares every class of every mineral with the model.
+fn expect_like_model(plant: Plant, minutes: Size) {
+  var circuit = Circuit.empty(plant), model = Model.empty(plant), readings = List<Reading>()
+  for recipe in plant.recipes {
+    readings.append(circuit.run(plant, recipe, 36, minutes))
+    for _ in 0..minutes * 60 { model.step(plant, recipe, 36.0) }
   }
 
-  kept = min(1.0, F64(plant.holdup.units) / 100.0 / in_mill)
-  for m, mineral in plant.minerals {
-    for i in 0..4 {
-      out = @mill[m][i] * (1.0 - kept)
-      passing = if i > plant.cut { out * (1.0 - fraction(plant.bypass)) } else { 0.0 }
-      @mill[m][i] -= out
-      @product[m][i] += passing
-      @returning[m][i] += out - passing
-    }
-
-    before = @mill[m]
-    for from, breakage in mineral.breakages {
-      broken = before[from] * F64(breakage.rate.units) / 1e6 / 60.0
-      @mill[m][from] -= broken
-      for below, percent in breakage.fragments.percents {
-        @mill[m][from + 1 + below] += broken * fraction(percent)
-      }
-    }
-  }
-}
-
-test "the circuit matches a model in floats, and accounts for all its feed" (sketch: Sketch) {
-  plant = sketch.plant()
-  nothing = [[0.0; 4]; 2]
-  var model = Model { mill: nothing, returning: nothing, product: nothing }
-  for _ in 0..600 { model.step(plant, 36.0) }
-
-  var circuit = Circuit.empty(plant)
-  readings = circuit.run(plant, plant.recipes[0], 36, 10)
-  expect readings.size == 10
+  expect readings.size == minutes * plant.recipes.size
+  expect circuit.stocks.size == plant.minerals.size
   for m, stock in circuit.stocks {
-    for i in 0..4 {
+    for i in 0..plant.sieves.class_count() {
       expect tons(stock.mill[i]).is_near(model.mill[m][i], 1e-7)
       expect tons(stock.returning[i]).is_near(model.returning[m][i], 1e-7)
       expect tons(stock.product[i]).is_near(model.product[m][i], 1e-7)
@@ -61,7 +23,15 @@ test "the circuit matches a model in floats, and accounts for all its feed" (ske
 
   in_mill = circuit.stocks.sum(stock => stock.mill.sum())
   made = readings.sum(reading => reading.product.total())
-  expect in_mill + readings[9].returned + made == 6 * ton
+  expect in_mill + readings[readings.size - 1].returned + made == readings.size * ton * 36 / 60
+}
+
+test "the circuit matches a model in floats, and accounts for all its feed" (sketch: Sketch) {
+  expect_like_model(sketch.plant(), 10)
+}
+
+test "the tile works matches the model, through a change of recipe" {
+  expect_like_model(tile_works(), 60)
 }
 
 test "nothing leaves the mill until it's full" {

@@ -1,7 +1,8 @@
 // Plants for the other modules' tests.
 import ./breakage { Breakage, BreakageRate, Split }
 import ./plant { Mineral, Plant, Recipe, Target }
-import ./sieves { Sieves }
+import ./plant_file
+import ./sieves { Opening, Sieves }
 import ./units { Hundredths, Percent }
 
 pub fn split(percents: [Percent]) -> Split { Split.of(percents) else panic("they add up to 100") }
@@ -42,11 +43,13 @@ pub fn small_plant() -> Plant {
 pub type Small = Int where 0 <= it <= 4
 
 // Few values of each thing, so that zeros and ties are common.
-pub data MineralSketch { feed: [Small; 4], rates: [Small; 3], fragments: [Small; 3] }
+pub data MineralSketch { feed: [Small; 5], rates: [Small; 4], fragments: [Small; 4] }
 
 pub data Sketch {
-  minerals: [MineralSketch; 2],
-  recipe: [Small; 2],
+  mineral_count: Small,
+  sieve_count: Small,
+  minerals: [MineralSketch; 4],
+  recipe: [Small; 4],
   cut: Small,
   bypass: Small,
   delay: Small,
@@ -61,27 +64,42 @@ fn by_weight(weights: [Small]) -> Split {
 
 const sketch_rates: [BreakageRate; 5] = [1, 0.3, 4, 60, 0]
 const sketch_bypasses: [Percent; 5] = [0, 10, 25, 50, 90]
+const sketch_mineral_counts: [Size; 5] = [3, 2, 4, 1, 4]
+const sketch_sieve_counts: [Size; 5] = [3, 4, 2, 1, 3]
+const sketch_openings: [Opening; 4] = [500, 250, 125, 63]
 
-fn MineralSketch.mineral(self) -> Mineral {
+fn MineralSketch.mineral(self, sieve_count: Size) -> Mineral {
   Mineral {
     name: "any",
-    feed: by_weight(@feed),
-    breakages: List.filled_by(3, class => {
-      Breakage(sketch_rates[@rates[class]], by_weight(@fragments[class..]))
+    feed: by_weight(@feed[..=sieve_count]),
+    breakages: List.filled_by(sieve_count, class => {
+      Breakage(sketch_rates[@rates[class]], by_weight(@fragments[class..sieve_count]))
     }),
   }
 }
 
-// It has one recipe.
+// It has one recipe, one to four minerals, and one to four sieves.
 pub fn Sketch.plant(self) -> Plant {
+  mineral_count = sketch_mineral_counts[@mineral_count]
+  sieve_count = sketch_sieve_counts[@sieve_count]
   Plant {
     ..small_plant(),
-    cut: @cut % 3,
+    sieves: Sieves(sketch_openings[..sieve_count]) catch _ { panic("they're in order") },
+    cut: @cut % sieve_count,
     bypass: sketch_bypasses[@bypass],
     return_seconds: 1 + 20 * @delay,
-    minerals: @minerals.map(sketch => sketch.mineral()),
-    recipes: [Recipe { name: "any", minerals: by_weight(@recipe) }],
+    target: Target { sieve: sieve_count - 1, residue: 100 },
+    minerals: @minerals[..mineral_count].map(sketch => sketch.mineral(sieve_count)),
+    recipes: [Recipe { name: "any", minerals: by_weight(@recipe[..mineral_count]) }],
   }
+}
+
+// The example that comes with the program. It has three minerals and six sieves.
+pub const tile_works_file: Str = embed "../examples/tile-works.txt"
+
+// Its recipes are wall and porcelain.
+pub fn tile_works() -> Plant {
+  plant_file.read(tile_works_file) catch _ { panic("it's valid") }
 }
 
 // The small plant as a file, with a tighter target, a limited return line and three recipes.

@@ -1,0 +1,65 @@
+// The population balance in floats, written from its equations. It shares no arithmetic with the
+// code that it checks.
+import ./plant { Mineral, Plant, Recipe }
+import ./units { Percent, ton }
+
+pub fn tons(mass: Int) -> F64 { F64(mass) / F64(ton) }
+
+fn fraction(percent: Percent) -> F64 { F64(percent.units) / 10_000.0 }
+
+// In tons, by mineral and class.
+pub data Model { mill: List<List<F64>>, returning: List<List<F64>>, product: List<List<F64>> }
+
+pub fn Model.empty(plant: Plant) -> Model {
+  nothing = List.filled(plant.minerals.size, List.filled(plant.sieves.openings.size + 1, 0.0))
+  Model { mill: nothing, returning: nothing, product: nothing }
+}
+
+// One second, at a rate in tons an hour.
+pub fn Model.step(edit self, plant: Plant, recipe: Recipe, rate: F64) {
+  @feed(plant, recipe, rate / 3600.0)
+  var in_mill = 0.0
+  for m in 0..plant.minerals.size {
+    for i in 0..=plant.sieves.openings.size {
+      back = @returning[m][i] / F64(plant.return_seconds)
+      @returning[m][i] -= back
+      @mill[m][i] += back
+      in_mill += @mill[m][i]
+    }
+  }
+
+  kept = min(1.0, F64(plant.holdup.units) / 100.0 / in_mill)
+  for m in 0..plant.minerals.size {
+    for i in 0..=plant.sieves.openings.size {
+      out = @mill[m][i] * (1.0 - kept)
+      passing = if i > plant.cut { out * (1.0 - fraction(plant.bypass)) } else { 0.0 }
+      @mill[m][i] -= out
+      @product[m][i] += passing
+      @returning[m][i] += out - passing
+    }
+  }
+
+  @grind(plant)
+}
+
+pub fn Model.feed(edit self, plant: Plant, recipe: Recipe, amount: F64) {
+  for m, mineral in plant.minerals {
+    for i, percent in mineral.feed.percents {
+      @mill[m][i] += amount * fraction(recipe.minerals.percents[m]) * fraction(percent)
+    }
+  }
+}
+
+// One second.
+pub fn Model.grind(edit self, plant: Plant) {
+  for m, mineral in plant.minerals {
+    before = copy @mill[m]
+    for from, breakage in mineral.breakages {
+      broken = before[from] * F64(breakage.rate.units) / 1e6 / 60.0
+      @mill[m][from] -= broken
+      for below, percent in breakage.fragments.percents {
+        @mill[m][from + 1 + below] += broken * fraction(percent)
+      }
+    }
+  }
+}
