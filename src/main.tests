@@ -1,6 +1,6 @@
 // These tests run the real main on a simulated machine, where "plant" is the samples' small file.
 import server/scenarios { CommandResult, run_command, start_command }
-import ./samples { small_file }
+import ./samples { small_file, tile_works_file }
 
 fn with_plant(text: Str, scene: fn()) {
   scenarios.run(main, autostart: false, files: [("plant", text)], scene)
@@ -70,6 +70,34 @@ test "run reports the end of the run, the mass balance and the history" with sce
     """
   with_plant(small_file, () => {
     expect run_command("plant run even --rate 8 --hours 4") == CommandResult { stdout: report }
+  })
+}
+
+// These figures too come from solving the steady-state balance.
+test "run gives each of the tile works' three minerals its own figures" with scenarios {
+  summary = """
+    At the end     steady
+    Runaway limit  79.49 t/h
+    Returned load  8.13 t/h, 41% of the feed
+    Product        20.00 t/h
+    Residue        10.57%, which meets the target
+    Target         at most 12% over 63 µm
+    Grinding time  60.0 min
+    Energy         30.00 kWh/t
+
+    Residue, % over  2000 µm  1000 µm  500 µm  250 µm  125 µm  63 µm
+    clay                0.00     0.00    0.00    0.00    0.00   1.37
+    feldspar            0.00     0.00    0.00    0.00    0.00  13.79
+    sand                0.00     0.00    0.00    0.00    0.00  25.46
+    all together        0.00     0.00    0.00    0.00    0.00  10.57
+
+    Mineral    Fed, t  In mill, t  Returning, t  Product, t  Grinding time
+    clay      160.000       6.157         0.055     153.788       46.2 min
+    feldspar  180.000       9.519         0.366     170.115       63.5 min
+    sand       60.000       4.323         0.257      55.420       86.5 min
+    """
+  with_plant(tile_works_file, () => {
+    expect run_command("plant run porcelain --rate 20 --hours 20").stdout.contains(summary)
   })
 }
 

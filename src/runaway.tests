@@ -1,5 +1,8 @@
+import ./blend { Blend }
 import ./circuit { Circuit }
+import ./model { tons }
 import ./samples { Sketch, mineral, recipe, small_plant, split }
+import ./trial
 import ./units { ton }
 
 test "the limit is the holdup over the time that the feed stays coarse" {
@@ -36,5 +39,16 @@ test "over the limit, any plant's simulated load keeps rising" (sketch: Sketch) 
     var circuit = Circuit.empty(plant)
     readings = circuit.run(plant, plant.recipes[0], 200, 40)
     expect readings[39].returned > readings[29].returned + readings[29].returned / 100
+  }
+}
+
+test "a steady mill's coarse share is its feed rate's share of the limit" (sketch: Sketch) {
+  plant = sketch.plant()
+  run = trial.from_empty(plant, plant.recipes[0], 10, 2)
+  if run.verdict is :steady {
+    // A step ends by breaking as much coarse material as it fed, so that's added back.
+    coarse = run.circuit.stocks.sum(stock => stock.mill[..=plant.cut].sum())
+      + Blend.feed(plant, plant.recipes[0], 10 * ton / 3600).residue(plant.cut)
+    expect tons(coarse).is_near(10.0 / limit(plant, plant.recipes[0]), 1e-4)  // It holds a ton.
   }
 }

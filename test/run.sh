@@ -23,6 +23,16 @@ plant=$(dirname "$0")/../examples/tile-works.txt
 expect_exit 0 "$PROGRAM" "$plant" batch porcelain
 expect_text out 'Grinding time  59 min 14 s'
 
+# The steady-state balance gives a residue of 11.9996% at 23.49 t/h, and 12.0035% at 23.50.
+expect_exit 0 "$PROGRAM" "$plant" recommend porcelain
+expect_text out 'Recommended    23.49 t/h'
+expect_text out 'Next rate up   23.50 t/h: product too coarse'
+
+# Each mineral is back on the recipe at a time of its own, and the last of them ends the mixed output.
+expect_exit 0 "$PROGRAM" "$plant" change wall porcelain --rate 20
+expect_text out 'Mixed output  3 h 20 min, 66.46 t'
+expect_text out 'off it for        3 h 17 min  3 h 20 min  1 h 13 min'
+
 expect_exit 2 "$PROGRAM" missing batch porcelain
 expect_text err 'no such file or folder'
 
