@@ -31,7 +31,8 @@
 - A key that's unknown or repeated is refused. Names are matched exactly, including their case.
 - A batch's charge is the holdup. Every other run starts with an empty circuit.
 - A run's figures are those of its last minute. It's "steady" only if the product, as well as the
-  returned load, has stayed within 0.01% for the last quarter. Until then it has no grinding time.
+  returned load, has stayed within 0.01% (plus a milligram) for the last quarter. For the product, the
+  differences in every class of every mineral are added up. Until then it has no grinding time.
 - A return line that overflows is reported, but the run goes on as if it hadn't.
 - `run` exits with 0 even for a runaway, since that's its answer.
 - `recommend` steps down from the runaway limit by 10% at a time, and then narrows to 0.01 t/h. It can

@@ -10,7 +10,14 @@ pub fn Blend.feed(plant: Plant, recipe: Recipe, amount: Mass) -> Blend {
   Blend { minerals: List.filled_by(parts.size, at => plant.minerals[at].feed.divide(parts[at])) }
 }
 
-pub fn Blend.total(self) -> Mass { @minerals.sum(masses => masses.sum()) }
+// What `total` works out, for claims.
+pub spec fn Blend.mass(self) -> Int { @minerals.sum(masses => masses.sum()) }
+
+pub fn Blend.total(self) -> Mass {
+  claim result == @mass()
+
+  @minerals.sum(masses => masses.sum())
+}
 
 pub fn Blend.mineral_total(self, mineral: Size) -> Mass { @minerals[mineral].sum() }
 
@@ -24,11 +31,37 @@ pub fn Blend.minus(take self, part: Blend) -> Blend {
   self
 }
 
+// The mass in one class of one mineral, or 0 if there's no such class.
+pub spec fn Blend.mass_in(self, mineral: Int, class: Int) -> Int {
+  @minerals.get(mineral)?.get(class) else 0
+}
+
 // The sum of the differences in every class of every mineral.
+pub spec fn Blend.difference(self, other: Blend) -> Int {
+  range_list(0, @minerals.size).sum(mineral => @mineral_difference(other, mineral))
+}
+
+spec fn Blend.mineral_difference(self, other: Blend, mineral: Int) -> Int {
+  range_list(0, @minerals.get(mineral)?.size else 0).sum(class => {
+    (@mass_in(mineral, class) - other.mass_in(mineral, class)).abs()
+  })
+}
+
 pub fn Blend.distance(self, other: Blend) -> Mass {
+  claim result == @difference(other)
+
   var distance = 0
   for mineral, masses in @minerals {
-    for class, mass in masses { distance += (mass - other.minerals[mineral][class]).abs() }
+    invariant distance == range_list(0, mineral).sum(at => @mineral_difference(other, at))
+
+    spec before = distance
+    for class, mass in masses {
+      invariant distance
+        == before + range_list(0, class)
+          .sum(at => { (@mass_in(mineral, at) - other.mass_in(mineral, at)).abs() })
+
+      distance += (mass - other.minerals[mineral][class]).abs()
+    }
   }
 
   distance

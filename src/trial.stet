@@ -22,7 +22,7 @@ pub type Trial {
   pub readonly circuit: Circuit,
   pub readonly verdict: Verdict,
 }
-  claim if @verdict is :steady { has_stopped_growing(@readings) }
+  claim if @verdict is :steady { has_stopped_growing(@readings) and has_settled(@readings) }
 
 // The returned load ends no more than 0.01% and a milligram above any reading in the last quarter.
 pub spec fn has_stopped_growing(readings: [Reading]) -> Bool {
@@ -30,6 +30,22 @@ pub spec fn has_stopped_growing(readings: [Reading]) -> Bool {
     earlier = readings[minute].returned
     (readings[readings.size - 1].returned - earlier - 1000) * 10_000 <= earlier
   }
+}
+
+// In the last quarter, every reading's returned load is within 0.01% and a milligram of the last
+// one's. So is its product, with the differences in every class of every mineral added up.
+pub spec fn has_settled(readings: [Reading]) -> Bool {
+  every minute in readings.size * 3 / 4..readings.size {
+    earlier = readings[minute]
+    last = readings[readings.size - 1]
+    ((earlier.returned - last.returned).abs() - 1000) * 10_000 <= last.returned
+      and (earlier.product.difference(last.product) - 1000) * 10_000 <= last.product.mass()
+  }
+}
+
+// Something left the mill in the last minute, or is on its way back.
+spec fn has_filled(readings: [Reading]) -> Bool {
+  readings.last() is some(last) and (last.product.mass() > 0 or last.returned > 0)
 }
 
 pub fn from_empty(plant: Plant, recipe: Recipe, rate: FeedRate, hours: Hours) -> Trial {
@@ -55,7 +71,8 @@ pub fn Trial.last(self) -> read Reading { @readings[@readings.size - 1] }
 
 // Only the last quarter counts, since every run begins by changing.
 fn judge(readings: Readings) -> Verdict {
-  claim if result is :steady { has_stopped_growing(readings) }
+  claim (result is :steady)
+    == (has_filled(readings) and has_stopped_growing(readings) and has_settled(readings))
   claim result is not :runs_away
 
   recent = readings[readings.size * 3 / 4..]

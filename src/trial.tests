@@ -49,6 +49,24 @@ test verdict_on_changes {
   [500_000_000, 500_000_000, 500_000_000] => :steady
 }
 
+// Each minute's product is a ton, in three minerals of two classes. In one minute, `moved`
+// micrograms of the third mineral are in its other class, which counts in both.
+fn verdict_on_product(odd_minute: Size, moved: Mass) -> Verdict {
+  judge(List.filled_by(12, minute => {
+    coarse = if minute == odd_minute { moved } else { 0 }
+    product = Blend { minerals: [[0, ton / 2], [0, ton / 4], [coarse, ton / 4 - coarse]] }
+    Reading { returned: ton, product }
+  }))
+}
+
+test verdict_on_product {
+  9, 50_000_500  => :steady
+  9, 50_000_501  => :settling
+  10, 50_000_501 => :settling
+  11, 50_000_501 => :settling
+  8, ton / 4     => :steady
+}
+
 test "the return line overflows in the first minute that ends above its capacity" {
   plant = Plant { ..small_plant(), return_capacity: 120 }
   trial = from_empty(plant, recipe(soft: 0), 12, 1)
