@@ -4,8 +4,21 @@ import ./units { Mass, hundred_percent }
 
 pub data Blend { minerals: List<List<Mass>> }
 
+// It has the recipe's percentage of each mineral, and each has the sizes that it's delivered in.
+pub spec fn Blend.is_feed(self, plant: Plant, recipe: Recipe, amount: Int) -> Bool {
+  @mass() == amount
+    and @minerals.size == recipe.minerals.percents.size
+    and @minerals.size <= plant.minerals.size
+    and every at, masses in @minerals {
+      recipe.minerals.is_part(at, masses.sum(), amount)
+        and plant.minerals[at].feed.describes(masses)
+    }
+}
+
 // `amount` of a recipe's unground feed.
 pub fn Blend.feed(plant: Plant, recipe: Recipe, amount: Mass) -> Blend {
+  claim result.is_feed(plant, recipe, amount)
+
   parts = recipe.minerals.divide(amount)
   Blend { minerals: List.filled_by(parts.size, at => plant.minerals[at].feed.divide(parts[at])) }
 }

@@ -45,8 +45,17 @@ pub data Plant {
   recipes: List<Recipe>,
 }
 
-pub fn Plant.holdup_mass(self) -> Mass { @holdup.units * (ton / 100) }
+pub fn Plant.holdup_mass(self) -> Mass {
+  claim result * 100 == @holdup.units * ton
 
-pub fn mass_per_second(rate: FeedRate) -> Mass { rate.units * (ton / 100) / 3600 }
+  @holdup.units * (ton / 100)
+}
+
+pub fn mass_per_second(rate: FeedRate) -> Mass {
+  // An hour of it is the rate, less under a microgram for each second.
+  claim result * 3600 * 100 <= rate.units * ton < (result + 1) * 3600 * 100
+
+  rate.units * (ton / 100) / 3600
+}
 
 pub fn Recipe.has(self, mineral: Size) -> Bool { @minerals.percents[mineral] > 0 }

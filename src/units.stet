@@ -5,6 +5,7 @@
 pub type Mass = Int where 0 <= it
 
 pub const ton = 1_000_000_000_000
+pub const million_tons = 1_000_000 * ton
 
 pub type Hundredths = Decimal(2)
 pub type Millionths = Decimal(6)
@@ -24,8 +25,14 @@ type Parts = Int where 0 <= it <= whole
 // A fraction from 0 to 1.
 pub type Share { parts: Parts }
 
+// It's `part / total`, rounded down.
+pub spec fn Share.is_ratio(self, part: Int, total: Int) -> Bool {
+  @parts * total <= part * whole < (@parts + 1) * total
+}
+
 pub fn Share.ratio(part: Int, total: Int) -> Share {
   require 0 <= part <= total, total > 0
+  claim result.is_ratio(part, total)
 
   Share { parts: Int(i128(part) * whole / total) }
 }
@@ -37,6 +44,18 @@ pub fn Share.of(self, mass: Mass) -> Mass {
   claim result <= mass
 
   Int((i128(mass) * i128(@parts)) >> 60)
+}
+
+// Between them, the two roundings cost less than two micrograms.
+pub proof fn share_is_close(share: Share, part: Int, total: Int, mass: Mass) {
+  require share.is_ratio(part, total), total > 0, mass <= million_tons
+  claim share.of(mass) * total <= mass * part < (share.of(mass) + 2) * total
+
+  taken = share.of(mass)
+  prove taken * whole <= mass * share.parts < (taken + 1) * whole
+  prove taken * whole * total <= mass * share.parts * total <= mass * part * whole
+  prove mass * part * whole <= mass * (share.parts + 1) * total
+  prove mass * (share.parts + 1) * total < (taken + 2) * whole * total
 }
 
 expect Share.percent(100).of(Int.max_value()) == Int.max_value()
