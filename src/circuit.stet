@@ -15,7 +15,30 @@ pub data Reading {
   product: Blend,
 }
 
+// Every mineral has what it had at the start and so many seconds of this feed, and none is coarser.
+pub spec fn Circuit.follows(self, start: Circuit, feed: Blend, seconds: Int) -> Bool {
+  @stocks.size == start.stocks.size
+    and @stocks.size == feed.minerals.size
+    and every mineral, stock in @stocks {
+      stock.follows(start.stocks[mineral], feed.minerals[mineral], seconds)
+    }
+}
+
+pub spec fn Circuit.mass(self) -> Int { @stocks.sum(stock => stock.mass()) }
+
+proof fn minerals_add_up(end: Circuit, start: Circuit, feed: Blend, seconds: Int, count: Int) {
+  require end.follows(start, feed, seconds), 0 <= count <= end.stocks.size
+  claim end.stocks[..count].sum(stock => stock.mass())
+    == start.stocks[..count].sum(stock => stock.mass())
+      + seconds * feed.minerals[..count].sum(masses => masses.sum())
+
+  if count > 0 { minerals_add_up(end, start, feed, seconds, count - 1) }
+}
+
 pub fn Circuit.empty(plant: Plant) -> Circuit {
+  claim result.stocks.size == plant.minerals.size
+  claim every stock in result.stocks { stock.mass() == 0 }
+
   Circuit { stocks: List.filled(plant.minerals.size, Stock.empty(plant.sieves.class_count())) }
 }
 
@@ -27,22 +50,37 @@ pub fn Circuit.run(
   rate: FeedRate,
   minutes: Size,
 ) -> List<Reading> {
+  require @stocks.size == recipe.minerals.percents.size
+  claim @follows(old self, Blend.feed(plant, recipe, mass_per_second(rate)), minutes * 60)
+  claim @mass() == (old self).mass() + minutes * 60 * mass_per_second(rate)
+
   feed = Blend.feed(plant, recipe, mass_per_second(rate))
   sent_back = List.filled_by(plant.sieves.class_count(), class => {
     Share.percent(if class <= plant.cut { 100 } else { plant.bypass })
   })
 
   var readings = List<Reading>()
-  for _ in 0..minutes {
+  for minute in 0..minutes {
+    invariant @follows(old self, feed, minute * 60)
+
     before = @product()
-    for _ in 0..60 { @step(plant, feed, sent_back) }
+    for second in 0..60 {
+      invariant @follows(old self, feed, minute * 60 + second)
+
+      @step(plant, feed, sent_back)
+    }
+
     readings.push(Reading { returned: @returned(), product: @product().minus(before) })
   }
 
+  proof minerals_add_up(self, old self, feed, minutes * 60, @stocks.size)
   readings
 }
 
 fn Circuit.step(edit self, plant: Plant, feed: Blend, sent_back: [Share]) {
+  proved require @stocks.size == feed.minerals.size
+  claim @follows(old self, feed, 1)
+
   arriving = Share.ratio(1, plant.return_seconds)
   for mineral, edit stock in @stocks { stock.take_in(feed.minerals[mineral], arriving) }
 

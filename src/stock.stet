@@ -18,7 +18,21 @@ spec fn Stock.coarsest_anywhere(self, count: Int) -> Int {
   coarsest(@mill, count) + coarsest(@returning, count) + coarsest(@product, count)
 }
 
+// All that's in the mill, on its way back, or in the product.
+pub spec fn Stock.mass(self) -> Int { @mill.sum() + @returning.sum() + @product.sum() }
+
+// It has what `start` had and so many seconds of this feed, and no more of that on any sieve.
+pub spec fn Stock.follows(self, start: Stock, feed: [Mass], seconds: Int) -> Bool {
+  @fed.size == start.fed.size
+    and @mass() == start.mass() + seconds * feed.sum()
+    and every count in 0..=@fed.size {
+      @coarsest_anywhere(count) <= start.coarsest_anywhere(count) + seconds * coarsest(feed, count)
+    }
+}
+
 pub fn Stock.empty(class_count: Size) -> Stock {
+  claim result.fed.size == class_count and result.mass() == 0
+
   nothing = List<Mass>.filled(class_count, 0)
   Stock { fed: nothing, mill: nothing, returning: nothing, product: nothing }
 }
@@ -33,6 +47,7 @@ pub fn Stock.take_in(edit self, feed: [Mass], arriving: Share) {
   }
 
   claim @product == old @product
+  claim @follows(old self, feed, 1)
 
   for class, fresh in feed {
     returned = arriving.of(@returning[class])
@@ -52,6 +67,7 @@ pub fn Stock.discharge(edit self, overflow: Share, sent_back: [Share]) {
   }
 
   claim @fed == old @fed
+  claim @follows(old self, [], 0)
 
   for class, share in sent_back {
     discharged = overflow.of(@mill[class])
@@ -66,6 +82,7 @@ pub fn Stock.discharge(edit self, overflow: Share, sent_back: [Share]) {
 pub fn Stock.grind(edit self, breakages: [Breakage]) {
   claim every count in 0..=@fed.size { coarsest(@mill, count) <= coarsest(old @mill, count) }
   claim @fed == old @fed and @returning == old @returning and @product == old @product
+  claim @follows(old self, [], 0)
 
   breakage.grind(edit @mill, breakages)
 }

@@ -1,6 +1,7 @@
 // A run of the circuit at one feed rate, and the verdict on how it ended.
+import ./blend { Blend }
 import ./circuit { Circuit, Reading }
-import ./plant { FeedRate, Hours, Plant, Recipe }
+import ./plant { FeedRate, Hours, Plant, Recipe, mass_per_second }
 import ./runaway
 import ./units { Mass, ton }
 
@@ -49,6 +50,12 @@ spec fn has_filled(readings: [Reading]) -> Bool {
 }
 
 pub fn from_empty(plant: Plant, recipe: Recipe, rate: FeedRate, hours: Hours) -> Trial {
+  spec feed = Blend.feed(plant, recipe, mass_per_second(rate))
+  claim result.circuit.follows(Circuit.empty(plant), feed, hours * 3600)
+
+  // The mass balance adds up to the feed rate times the hours, less under a microgram a second.
+  claim 0 <= hours * rate.units * (ton / 100) - result.circuit.mass() < hours * 3600
+
   from_circuit(Circuit.empty(plant), plant, recipe, rate, hours)
 }
 
@@ -60,6 +67,9 @@ pub fn from_circuit(
   hours: Hours,
 ) -> Trial {
   claim result.rate == rate
+  spec feed = Blend.feed(plant, recipe, mass_per_second(rate))
+  claim result.circuit.follows(old circuit, feed, hours * 3600)
+  claim result.circuit.mass() == (old circuit).mass() + hours * 3600 * mass_per_second(rate)
   claim (result.verdict is :runs_away) == runaway.is_over_limit(plant, recipe, rate)
 
   readings = circuit.run(plant, recipe, rate, hours * 60)
