@@ -37,11 +37,37 @@ pub fn Blend.mineral_total(self, mineral: Size) -> Mass { @minerals[mineral].sum
 pub fn Blend.only(self, mineral: Size) -> Blend { Blend { minerals: [@minerals[mineral]] } }
 
 pub fn Blend.minus(take self, part: Blend) -> Blend {
+  claim result.minerals.size == (old self).minerals.size
+  claim every mineral in 0..result.minerals.size { result.is_minus(old self, part, mineral) }
+
   for mineral, edit masses in @minerals {
-    for class, edit mass in masses { mass -= part.minerals[mineral][class] }
+    invariant @minerals.size == (old self).minerals.size
+    invariant every done in 0..mineral { @is_minus(old self, part, done) }
+    invariant every later in mineral..@minerals.size {
+      @minerals[later] == (old self).minerals[later]
+    }
+
+    spec before = masses
+    for class, edit mass in masses {
+      invariant masses.size == before.size
+      invariant every at in 0..masses.size {
+        masses[at] == before[at] - if at < class { part.mass_in(mineral, at) } else { 0 }
+      }
+
+      mass -= part.minerals[mineral][class]
+    }
   }
 
   self
+}
+
+// In every class of this mineral, it has what's left when `part` is taken from `all`.
+spec fn Blend.is_minus(self, all: Blend, part: Blend, mineral: Int) -> Bool {
+  @minerals.get(mineral) is some(masses)
+    and all.minerals.get(mineral)?.size == masses.size
+    and every class, mass in masses {
+      mass == all.mass_in(mineral, class) - part.mass_in(mineral, class)
+    }
 }
 
 // The mass in one class of one mineral, or 0 if there's no such class.

@@ -42,6 +42,46 @@ pub fn Circuit.empty(plant: Plant) -> Circuit {
   Circuit { stocks: List.filled(plant.minerals.size, Stock.empty(plant.sieves.class_count())) }
 }
 
+// The returned load: all that's on its way back, of every mineral and size.
+pub spec fn Circuit.load(self) -> Int { @stocks.sum(stock => stock.returning.sum()) }
+
+// The circuit as it would be after so many steps, with no readings taken. A step that panics gives
+// none.
+pub spec fn Circuit.after(self, plant: Plant, feed: Blend, seconds: Int) -> Circuit? {
+  if seconds <= 0 { return self }
+  earlier = try @after(plant, feed, seconds - 1)
+  earlier.stepped(plant, feed)
+}
+
+fn Circuit.stepped(self, plant: Plant, feed: Blend) -> Circuit? {
+  var next = copy self
+  next.step(plant, feed, shares_sent_back(plant))
+  next
+}
+
+// It has the load at the end, and all the product that was made since the start.
+pub spec fn Reading.is_between(self, start: Circuit, end: Circuit) -> Bool {
+  @returned == end.load()
+    and @product.minerals.size == end.stocks.size
+    and start.stocks.size == end.stocks.size
+    and every mineral, masses in @product.minerals {
+      earlier = start.stocks[mineral].product
+      later = end.stocks[mineral].product
+      masses.size == later.size
+        and earlier.size == later.size
+        and every class, mass in masses { mass == later[class] - earlier[class] }
+    }
+}
+
+// Each reading is true of its own minute, in a run that starts from this circuit.
+pub spec fn Circuit.gives(self, plant: Plant, feed: Blend, readings: [Reading]) -> Bool {
+  every minute, reading in readings {
+    @after(plant, feed, minute * 60) is some(start)
+      and @after(plant, feed, minute * 60 + 60) is some(end)
+      and reading.is_between(start, end)
+  }
+}
+
 // Feeds a recipe for some minutes, and returns a Reading for each.
 pub fn Circuit.run(
   edit self,
@@ -51,35 +91,48 @@ pub fn Circuit.run(
   minutes: Size,
 ) -> List<Reading> {
   require @stocks.size == recipe.minerals.percents.size
-  claim @follows(old self, Blend.feed(plant, recipe, mass_per_second(rate)), minutes * 60)
+  spec fed = Blend.feed(plant, recipe, mass_per_second(rate))
+  claim @follows(old self, fed, minutes * 60)
   claim @mass() == (old self).mass() + minutes * 60 * mass_per_second(rate)
+  claim (old self).after(plant, fed, minutes * 60) == self
+  claim result.size == minutes and (old self).gives(plant, fed, result)
 
   feed = Blend.feed(plant, recipe, mass_per_second(rate))
-  sent_back = List.filled_by(plant.sieves.class_count(), class => {
-    Share.percent(if class <= plant.cut { 100 } else { plant.bypass })
-  })
+  sent_back = shares_sent_back(plant)
 
   var readings = List<Reading>()
   for minute in 0..minutes {
     invariant @follows(old self, feed, minute * 60)
+    invariant (old self).after(plant, feed, minute * 60) == self
+    invariant readings.size == minute and (old self).gives(plant, feed, readings)
 
+    spec start = self
     before = @product()
     for second in 0..60 {
       invariant @follows(old self, feed, minute * 60 + second)
+      invariant (old self).after(plant, feed, minute * 60 + second) == self
 
       @step(plant, feed, sent_back)
     }
 
-    readings.push(Reading { returned: @returned(), product: @product().minus(before) })
+    reading = Reading { returned: @returned(), product: @product().minus(before) }
+    prove reading.is_between(start, self)
+    readings.push(reading)
   }
 
   proof minerals_add_up(self, old self, feed, minutes * 60, @stocks.size)
   readings
 }
 
+// The sieve sends back all that's coarser than the cut, and the bypass share of the rest.
+fn shares_sent_back(plant: Plant) -> List<Share> {
+  List.filled_by(plant.sieves.class_count(), class => {
+    Share.percent(if class <= plant.cut { 100 } else { plant.bypass })
+  })
+}
+
 fn Circuit.step(edit self, plant: Plant, feed: Blend, sent_back: [Share]) {
-  proved require @stocks.size == feed.minerals.size
-  claim @follows(old self, feed, 1)
+  claim if @stocks.size == feed.minerals.size { @follows(old self, feed, 1) }
 
   arriving = Share.ratio(1, plant.return_seconds)
   for mineral, edit stock in @stocks { stock.take_in(feed.minerals[mineral], arriving) }

@@ -6,8 +6,11 @@ import ./units { ton }
 fn expect_like_model(plant: Plant, minutes: Size) {
   var circuit = Circuit.empty(plant), model = Model.empty(plant), readings = List<Reading>()
   for recipe in plant.recipes {
-    readings.append(circuit.run(plant, recipe, 36, minutes))
-    for _ in 0..minutes * 60 { model.step(plant, recipe, 36.0) }
+    for reading in circuit.run(plant, recipe, 36, minutes) {
+      for _ in 0..60 { model.step(plant, recipe, 36.0) }
+      expect tons(reading.returned).is_near(model.load(), 1e-6)
+      readings.push(reading)
+    }
   }
 
   expect readings.size == minutes * plant.recipes.size

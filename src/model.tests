@@ -15,6 +15,12 @@ pub fn Model.empty(plant: Plant) -> Model {
   Model { mill: nothing, returning: nothing, product: nothing }
 }
 
+pub fn Model.load(self) -> F64 {
+  var load = 0.0
+  for mass in @returning.join([]) { load += mass }
+  load
+}
+
 // One second, at a rate in tons an hour.
 pub fn Model.step(edit self, plant: Plant, recipe: Recipe, rate: F64) {
   @feed(plant, recipe, rate / 3600.0)

@@ -1,6 +1,7 @@
 // The search for the highest feed rate that the circuit can keep up.
-import ./circuit { Reading }
-import ./plant { FeedRate, Hours, Plant, Recipe }
+import ./blend { Blend }
+import ./circuit { Circuit, Reading }
+import ./plant { FeedRate, Hours, Plant, Recipe, mass_per_second }
 import ./runaway
 import ./trial { Trial, Verdict, has_stopped_growing }
 import ./units { Hundredths }
@@ -32,6 +33,12 @@ pub fn search(plant: Plant, recipe: Recipe, hours: Hours) -> Advice {
 
   claim if result.best is some(best) { is_safe(plant, recipe, best) }
 
+  // What's really on its way back has stopped growing, whatever the readings say.
+  claim if result.best is some(best) {
+    feed = Blend.feed(plant, recipe, mass_per_second(best.rate))
+    load_levels_off(Circuit.empty(plant), plant, feed, hours * 60)
+  }
+
   var advice = Advice {}, rate = highest_rate_to_try(plant, recipe)
   loop {
     attempt = advice.try_rate(plant, recipe, rate, hours)
@@ -51,6 +58,15 @@ spec fn is_safe(plant: Plant, recipe: Recipe, run: Trial) -> Bool {
   has_stopped_growing(run.readings)
     and not runaway.is_over_limit(plant, recipe, run.rate)
     and run.last().product.meets(plant.target)
+}
+
+// The load ends at most 0.01% and a milligram above what it was after any minute in the last
+// quarter.
+spec fn load_levels_off(start: Circuit, plant: Plant, feed: Blend, minutes: Int) -> Bool {
+  start.after(plant, feed, minutes * 60) is some(end) and every minute in minutes * 3 / 4..minutes {
+    start.after(plant, feed, minute * 60 + 60) is some(earlier)
+      and (end.load() - earlier.load() - 1000) * 10_000 <= earlier.load()
+  }
 }
 
 // The first rate that runs away, if a FeedRate can be that high.

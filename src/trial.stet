@@ -49,9 +49,17 @@ spec fn has_filled(readings: [Reading]) -> Bool {
   readings.last() is some(last) and (last.product.mass() > 0 or last.returned > 0)
 }
 
+// It ran for the whole time, and its readings and its circuit are what the steps gave.
+pub spec fn Trial.is_run_of(self, start: Circuit, plant: Plant, feed: Blend, hours: Int) -> Bool {
+  @readings.size == hours * 60
+    and start.gives(plant, feed, @readings)
+    and start.after(plant, feed, hours * 3600) == @circuit
+}
+
 pub fn from_empty(plant: Plant, recipe: Recipe, rate: FeedRate, hours: Hours) -> Trial {
   spec feed = Blend.feed(plant, recipe, mass_per_second(rate))
   claim result.circuit.follows(Circuit.empty(plant), feed, hours * 3600)
+  claim result.is_run_of(Circuit.empty(plant), plant, feed, hours)
 
   // The mass balance adds up to the feed rate times the hours, less under a microgram a second.
   claim 0 <= hours * rate.units * (ton / 100) - result.circuit.mass() < hours * 3600
@@ -70,6 +78,7 @@ pub fn from_circuit(
   spec feed = Blend.feed(plant, recipe, mass_per_second(rate))
   claim result.circuit.follows(old circuit, feed, hours * 3600)
   claim result.circuit.mass() == (old circuit).mass() + hours * 3600 * mass_per_second(rate)
+  claim result.is_run_of(old circuit, plant, feed, hours)
   claim (result.verdict is :runs_away) == runaway.is_over_limit(plant, recipe, rate)
 
   readings = circuit.run(plant, recipe, rate, hours * 60)
