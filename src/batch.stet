@@ -7,12 +7,18 @@ pub data Batch { seconds: Size, charge: Blend, is_done: Bool }
 
 // Stops at the first second when the charge meets the target, or when the time is up.
 pub fn grind(plant: Plant, recipe: Recipe, hours: Hours) -> Batch {
-  claim result.is_done == result.charge.meets(plant.target)
+  claim result.is_done == result.charge.is_fine_enough(plant.target)
   claim result.is_done or result.seconds == hours * 3600
+  claim result.charge.is_ground_from(Blend.feed(plant, recipe, plant.holdup_mass()))
 
   var charge = Blend.feed(plant, recipe, plant.holdup_mass()), seconds = 0
+  spec start = charge
   while seconds < hours * 3600 and not charge.meets(plant.target) {
+    invariant charge.is_ground_from(start)
+
     for mineral, edit masses in charge.minerals {
+      invariant charge.is_ground_from(start)
+
       breakage.grind(edit masses, plant.minerals[mineral].breakages)
     }
 

@@ -1,6 +1,6 @@
 // An amount of material, by mineral and by size class.
 import ./plant { Plant, Recipe, Target }
-import ./units { Mass, hundred_percent }
+import ./units { Mass, coarsest, hundred_percent }
 
 pub data Blend { minerals: List<List<Mass>> }
 
@@ -106,13 +106,37 @@ pub fn Blend.distance(self, other: Blend) -> Mass {
   distance
 }
 
+// The mass in the `count` coarsest classes of all the minerals.
+pub spec fn Blend.coarsest(self, count: Int) -> Int {
+  @minerals.sum(masses => coarsest(masses, count))
+}
+
 // What would stay on this sieve, if it were the only one.
-pub fn Blend.residue(self, sieve: Size) -> Mass { @minerals.sum(masses => masses[..=sieve].sum()) }
+pub fn Blend.residue(self, sieve: Size) -> Mass {
+  claim result == @coarsest(sieve + 1)
+
+  @minerals.sum(masses => masses[..=sieve].sum())
+}
+
+// At most the target's percentage of it is on the target's sieve, or on a coarser one.
+pub spec fn Blend.is_fine_enough(self, target: Target) -> Bool {
+  @coarsest(target.sieve + 1) * 10_000 <= @mass() * target.residue.units
+}
 
 pub fn Blend.meets(self, target: Target) -> Bool {
-  claim result == (@residue(target.sieve) * 10_000 <= @total() * target.residue.units)
+  claim result == @is_fine_enough(target)
 
   i128(@residue(target.sieve)) * hundred_percent <= i128(@total()) * target.residue.units
+}
+
+// Each mineral has the mass that it has in `start`, and no more of it would stay on any sieve.
+pub spec fn Blend.is_ground_from(self, start: Blend) -> Bool {
+  @minerals.size == start.minerals.size and every mineral, masses in @minerals {
+    before = start.minerals[mineral]
+    masses.size == before.size
+      and masses.sum() == before.sum()
+      and every count in 0..=masses.size { coarsest(masses, count) <= coarsest(before, count) }
+  }
 }
 
 test "the residue counts every mineral, on the sieve and above it" {

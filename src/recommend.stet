@@ -57,7 +57,7 @@ pub fn search(plant: Plant, recipe: Recipe, hours: Hours) -> Advice {
 spec fn is_safe(plant: Plant, recipe: Recipe, run: Trial) -> Bool {
   has_stopped_growing(run.readings)
     and not runaway.is_over_limit(plant, recipe, run.rate)
-    and run.last().product.meets(plant.target)
+    and run.last().product.is_fine_enough(plant.target)
 }
 
 // The load ends at most 0.01% and a milligram above what it was after any minute in the last
