@@ -20,22 +20,47 @@ pub data Changeover {
   mixed: Mixed?,
 }
 
+// There is some product, and this mineral's percentage of it is within the tolerance of the
+// recipe's.
+spec fn has_its_share(product: Blend, recipe: Recipe, mineral: Int, tolerance: Tolerance) -> Bool {
+  product.mass() > 0
+    and product.minerals.get(mineral) is some(masses)
+    and recipe.minerals.percents.get(mineral) is some(percent)
+    and (masses.sum() * 10_000 - product.mass() * percent.units).abs()
+      <= product.mass() * tolerance.units
+}
+
+spec fn matches(product: Blend, recipe: Recipe, tolerance: Tolerance) -> Bool {
+  every mineral in 0..recipe.minerals.percents.size {
+    has_its_share(product, recipe, mineral, tolerance)
+  }
+}
+
 // Runs the old recipe from empty, and then the new one for just as long.
 pub fn run(plant: Plant, from: Stage, to: Stage, tolerance: Tolerance, hours: Hours) -> Changeover {
+  // The new recipe is fed to the circuit as the old one left it.
+  claim identical(result.before, trial.from_empty(plant, from.recipe, from.rate, hours))
+  claim identical(
+    result.after,
+    trial.from_circuit(result.before.circuit, plant, to.recipe, to.rate, hours),
+  )
+
   // All the output after that time is clean, and the minute before it wasn't.
   claim if result.mixed is some(mixed) {
     readings = result.after.readings
     mixed.minutes < readings.size
       and every minute in mixed.minutes..readings.size {
-        is_clean(readings[minute].product, to.recipe, tolerance)
+        matches(readings[minute].product, to.recipe, tolerance)
       }
       and (mixed.minutes == 0
-        or not is_clean(readings[mixed.minutes - 1].product, to.recipe, tolerance))
+        or not matches(readings[mixed.minutes - 1].product, to.recipe, tolerance))
+      and mixed.mass == readings[..mixed.minutes].sum(reading => reading.product.mass())
   }
 
-  claim if result.mixed is not none {
-    result.before.verdict is :steady and result.after.verdict is :steady
-  }
+  claim (result.mixed is not none)
+    == (result.before.verdict is :steady
+      and result.after.verdict is :steady
+      and matches(result.after.last().product, to.recipe, tolerance))
 
   before = trial.from_empty(plant, from.recipe, from.rate, hours)
   after = trial.from_circuit(before.circuit, plant, to.recipe, to.rate, hours)
@@ -43,26 +68,39 @@ pub fn run(plant: Plant, from: Stage, to: Stage, tolerance: Tolerance, hours: Ho
   is_known =
     before.verdict is :steady and after.verdict is :steady and minutes < after.readings.size
   mass = after.readings[..minutes].sum(reading => reading.product.total())
+  proof sum_same(
+    after.readings[..minutes],
+    reading => reading.product.total(),
+    reading => reading.product.mass(),
+  )
   Changeover { before, after, mixed: if is_known { Mixed { minutes, mass } } else { none } }
 }
 
 // How long one mineral's share is off the new recipe.
 pub fn mineral_lag(after: Trial, recipe: Recipe, mineral: Size, tolerance: Tolerance) -> Size {
+  claim every minute in result..after.readings.size {
+    has_its_share(after.readings[minute].product, recipe, mineral, tolerance)
+  }
+
+  claim result == 0
+    or not has_its_share(after.readings[result - 1].product, recipe, mineral, tolerance)
+
   minutes_until_always(after.readings, product => is_on_recipe(product, recipe, mineral, tolerance))
 }
 
 // Looks from the end, because a share can cross its goal and leave it again.
 fn minutes_until_always(readings: [Reading], is_right: fn(Blend) -> Bool) -> Size {
-  last_wrong = readings.find_last_where(reading => not is_right(reading.product)) else return 0
-  last_wrong + 1
+  for minute, reading in reverse readings {
+    if not is_right(reading.product) { return minute + 1 }
+  }
+
+  0
 }
 
 fn is_clean(product: Blend, recipe: Recipe, tolerance: Tolerance) -> Bool {
-  claim result == every mineral in 0..product.minerals.size {
-    is_on_recipe(product, recipe, mineral, tolerance)
-  }
+  claim result == matches(product, recipe, tolerance)
 
-  for mineral in 0..product.minerals.size {
+  for mineral in 0..recipe.minerals.percents.size {
     if not is_on_recipe(product, recipe, mineral, tolerance) { return false }
   }
 
@@ -70,6 +108,8 @@ fn is_clean(product: Blend, recipe: Recipe, tolerance: Tolerance) -> Bool {
 }
 
 fn is_on_recipe(product: Blend, recipe: Recipe, mineral: Size, tolerance: Tolerance) -> Bool {
+  claim result == has_its_share(product, recipe, mineral, tolerance)
+
   total = i128(product.total())
   goal = total * recipe.minerals.percents[mineral].units
   actual = i128(product.mineral_total(mineral)) * hundred_percent

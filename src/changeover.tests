@@ -1,5 +1,6 @@
+import ./model { Model }
 import ./plant { Mineral }
-import ./samples { mineral, recipe, small_plant, split }
+import ./samples { mineral, recipe, small_plant, split, tile_works }
 import ./units { Percent, ton }
 
 fn stage(soft: Percent, rate: FeedRate) -> Stage { Stage { recipe: recipe(soft), rate } }
@@ -19,6 +20,29 @@ test "a hard mineral lingers longer than a soft one" {
   soft_leaves = run(small_plant(), stage(100, 5), stage(0, 5), 0.5, 4).mixed
   expect (hard_leaves else panic("it settles")).minutes
     > (soft_leaves else panic("it settles")).minutes
+}
+
+test "the tile works' mixed output ends when the model's does" {
+  plant = tile_works()
+  from = Stage { recipe: plant.recipes[0], rate: 30 }
+  to = Stage { recipe: plant.recipes[1], rate: 20 }
+  var model = Model.empty(plant)
+  for _ in 0..12 * 3600 { model.step(plant, from.recipe, 30.0) }
+
+  var lags = [0, 0, 0]
+  for minute in 1..=12 * 60 {
+    model.product = Model.empty(plant).product
+    for _ in 0..60 { model.step(plant, to.recipe, 20.0) }
+    for mineral, goal in [40.0, 45.0, 15.0] {
+      if (model.product_percent(mineral) - goal).abs() > 0.5 { lags[mineral] = minute }
+    }
+  }
+
+  change = run(plant, from, to, 0.5, 12)
+  expect change.mixed?.minutes == lags.max()
+  for mineral, lag in lags {
+    expect mineral_lag(change.after, to.recipe, mineral, 0.5) == lag
+  }
 }
 
 test "keeping the recipe leaves nothing mixed" {

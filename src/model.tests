@@ -15,10 +15,16 @@ pub fn Model.empty(plant: Plant) -> Model {
   Model { mill: nothing, returning: nothing, product: nothing }
 }
 
-pub fn Model.load(self) -> F64 {
-  var load = 0.0
-  for mass in @returning.join([]) { load += mass }
-  load
+fn total(masses: [F64]) -> F64 {
+  var sum = 0.0
+  for mass in masses { sum += mass }
+  sum
+}
+
+pub fn Model.load(self) -> F64 { total(@returning.join([])) }
+
+pub fn Model.product_percent(self, mineral: Size) -> F64 {
+  100.0 * total(@product[mineral]) / total(@product.join([]))
 }
 
 // One second, at a rate in tons an hour.
