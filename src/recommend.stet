@@ -3,7 +3,7 @@ import ./blend { Blend }
 import ./circuit { Circuit, Reading }
 import ./plant { FeedRate, Hours, Plant, Recipe, mass_per_second }
 import ./runaway
-import ./trial { Trial, Verdict, has_stopped_growing }
+import ./trial { Trial, Verdict, has_settled, has_stopped_growing, is_carried }
 import ./units { Hundredths }
 
 pub type Objection = unsteady(Verdict) | overflows | too_coarse
@@ -36,11 +36,16 @@ pub fn search(plant: Plant, recipe: Recipe, hours: Hours) -> Advice {
   // What's really on its way back has stopped growing, whatever the readings say.
   claim if result.best is some(best) {
     feed = Blend.feed(plant, recipe, mass_per_second(best.rate))
-    load_levels_off(Circuit.empty(plant), plant, feed, hours * 60)
+    trial.load_levels_off(Circuit.empty(plant), plant, feed, hours * 60)
   }
 
   var advice = Advice {}, rate = highest_rate_to_try(plant, recipe)
   loop {
+    invariant if advice.best is some(best) {
+      identical(best, trial.from_empty(plant, recipe, best.rate, hours))
+        and is_safe(plant, recipe, best)
+    }
+
     attempt = advice.try_rate(plant, recipe, rate, hours)
     advice.survey.push(attempt)
     if attempt.objection is none or attempt.objection == :unsteady(:filling) { break }
@@ -48,6 +53,11 @@ pub fn search(plant: Plant, recipe: Recipe, hours: Hours) -> Advice {
   }
 
   while advice.untried_between() is some(between) {
+    invariant if advice.best is some(best) {
+      identical(best, trial.from_empty(plant, recipe, best.rate, hours))
+        and is_safe(plant, recipe, best)
+    }
+
     _ = advice.try_rate(plant, recipe, between, hours)
   }
 
@@ -55,18 +65,13 @@ pub fn search(plant: Plant, recipe: Recipe, hours: Hours) -> Advice {
 }
 
 spec fn is_safe(plant: Plant, recipe: Recipe, run: Trial) -> Bool {
+  opaque
+
   has_stopped_growing(run.readings)
+    and has_settled(run.readings)
+    and every reading in run.readings { is_carried(reading.returned, plant) }
     and not runaway.is_over_limit(plant, recipe, run.rate)
     and run.last().product.is_fine_enough(plant.target)
-}
-
-// The load ends at most 0.01% and a milligram above what it was after any minute in the last
-// quarter.
-spec fn load_levels_off(start: Circuit, plant: Plant, feed: Blend, minutes: Int) -> Bool {
-  start.after(plant, feed, minutes * 60) is some(end) and every minute in minutes * 3 / 4..minutes {
-    start.after(plant, feed, minute * 60 + 60) is some(earlier)
-      and (end.load() - earlier.load() - 1000) * 10_000 <= earlier.load()
-  }
 }
 
 // The first rate that runs away, if a FeedRate can be that high.
@@ -81,6 +86,13 @@ fn Advice.try_rate(
   rate: FeedRate,
   hours: Hours,
 ) -> Attempt {
+  spec tried = trial.from_empty(plant, recipe, rate, hours)
+  claim if result.objection is none {
+    identical(@best, tried) and is_safe(plant, recipe, tried)
+  } else {
+    identical(@best, old @best)
+  }
+
   run = trial.from_empty(plant, recipe, rate, hours)
   attempt = Attempt { rate, last: run.last(), objection: objection_to(plant, run) }
   if attempt.objection is none { @best = run } else { @refused = attempt }
@@ -95,6 +107,12 @@ fn Advice.untried_between(self) -> FeedRate? {
 }
 
 fn objection_to(plant: Plant, run: Trial) -> Objection? {
+  // Nothing else is held against a rate.
+  claim (result is none)
+    == (run.verdict is :steady
+      and every reading in run.readings { is_carried(reading.returned, plant) }
+      and run.last().product.is_fine_enough(plant.target))
+
   if run.verdict is not :steady { return :unsteady(run.verdict) }
   if run.minutes_to_overflow(plant) is not none { return :overflows }
   if not run.last().product.meets(plant.target) { return :too_coarse }

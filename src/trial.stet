@@ -33,6 +33,14 @@ pub spec fn has_stopped_growing(readings: [Reading]) -> Bool {
   }
 }
 
+// The same of the return line itself, after each minute of a run from `start`.
+pub spec fn load_levels_off(start: Circuit, plant: Plant, feed: Blend, minutes: Int) -> Bool {
+  start.after(plant, feed, minutes * 60) is some(end) and every minute in minutes * 3 / 4..minutes {
+    start.after(plant, feed, minute * 60 + 60) is some(earlier)
+      and (end.load() - earlier.load() - 1000) * 10_000 <= earlier.load()
+  }
+}
+
 // In the last quarter, every reading's returned load is within 0.01% and a milligram of the last
 // one's. So is its product, with the differences in every class of every mineral added up.
 pub spec fn has_settled(readings: [Reading]) -> Bool {
@@ -60,6 +68,9 @@ pub fn from_empty(plant: Plant, recipe: Recipe, rate: FeedRate, hours: Hours) ->
   spec feed = Blend.feed(plant, recipe, mass_per_second(rate))
   claim result.circuit.follows(Circuit.empty(plant), feed, hours * 3600)
   claim result.is_run_of(Circuit.empty(plant), plant, feed, hours)
+  claim if result.verdict is :steady {
+    load_levels_off(Circuit.empty(plant), plant, feed, hours * 60)
+  }
 
   // The mass balance adds up to the feed rate times the hours, less under a microgram a second.
   claim 0 <= hours * rate.units * (ton / 100) - result.circuit.mass() < hours * 3600
@@ -115,8 +126,21 @@ const milligram = ton / 1_000_000_000
 // How far a mass may move and still count as level.
 fn slack(mass: Mass) -> Mass { mass / 10_000 + milligram }
 
+// This load comes back no faster than the return line can carry it, to the microgram an hour.
+pub spec fn is_carried(load: Int, plant: Plant) -> Bool {
+  capacity = plant.return_capacity else return true
+  load * 3600 < (capacity.units * ton / 100 + 1) * plant.return_seconds
+}
+
 // How long the returned load takes to exceed what the return line can carry, to the minute above.
 pub fn Trial.minutes_to_overflow(self, plant: Plant) -> Size? {
+  claim (result is none) == every reading in @readings { is_carried(reading.returned, plant) }
+  claim if result is some(minutes) {
+    1 <= minutes <= @readings.size
+      and not is_carried(@readings[minutes - 1].returned, plant)
+      and every earlier in 0..minutes - 1 { is_carried(@readings[earlier].returned, plant) }
+  }
+
   capacity = try plant.return_capacity
   minute = try @readings.find_where(reading => {
     i128(reading.returned) * 3600 / plant.return_seconds > i128(capacity.units) * (ton / 100)
