@@ -216,6 +216,18 @@ test "change gives no time unless both recipes settle" with scenarios {
   })
 }
 
+test "change reports an overflow under the old recipe, though the new one has none" with scenarios {
+  // At 30 t/h, 90 t/h comes back. A quick return line has drained by the change's first reading.
+  with_plant(small_file.replace("return_seconds = 30", "return_seconds = 1"), () => {
+    overflow = "Return line    overflows after 3 min\n"
+    expect run_command("plant run softest --rate 30 --hours 4").stdout.contains(overflow)
+
+    report = run_command("plant change softest even --rate 30 --new-rate 2 --hours 4").stdout
+    expect not report.contains("after the change")
+    expect report.contains("Return line   overflows before the change, 3 min from empty\n")
+  })
+}
+
 test "bad input exits with 2, and says what's wrong" with scenarios {
   with_plant(small_file, () => {
     expect run_command("absent batch even") == refusal("absent: no such file or folder")

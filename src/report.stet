@@ -90,6 +90,10 @@ pub fn of_change(
     ["Before", end_of_stage(plant, change.before)],
     ["After", end_of_stage(plant, change.after)],
   ]
+  if change.before.minutes_to_overflow(plant) is some(minutes) {
+    rows.push(["Return line", "overflows before the change, {duration(minutes * 60)} from empty"])
+  }
+
   if change.after.minutes_to_overflow(plant) is some(minutes) {
     rows.push(["Return line", "overflows {duration(minutes * 60)} after the change"])
   }
