@@ -1,4 +1,4 @@
-import ./samples { recipe, small_file, small_plant }
+import ./samples { Small, recipe, small_file, small_plant, tile_works_file }
 
 test "a file gives the plant that it describes" {
   expect read(small_file) == Plant {
@@ -46,6 +46,11 @@ test after_replacing {
   "50 30 20", "50 60 -10"                      => `15: split 500: expected 0 to 100, but found "-10"`
   "63 = 100", "63 = 10 90"                     => "17: split 63: expected 1 value, one for each finer sieve and the pan, but found 2"
   "split 63", "split 64"                       => "17: split 64: expected one of feed_percent, breakage_per_minute, split 500, split 125, split 63"
+  "holdup_t = 1", "holdup_t = 1000"            => "accepted"
+  "holdup_t = 1", "holdup_t = 1000.01"         => `3: holdup_t: expected 0.01 to 1000, but found "1000.01"`
+  "= 1 1 1", "= 1 60.000001 1"                 => `14: breakage_per_minute: expected a rate from 0 to 60, with up to 6 places after a point, but found "60.000001"`
+  "= 1 1 1", "= 1 0.0000015 1"                 => `14: breakage_per_minute: expected a rate from 0 to 60, with up to 6 places after a point, but found "0.0000015"`
+  "hard = 50", "Hard = 50"                     => "27: Hard: expected one of soft, hard"
   "hard = 50", "hard = 60"                     => "26: [recipe even] adds up to 110.00%, and not 100%"
   "hard = 50", "sand = 50"                     => "27: sand: expected one of soft, hard"
   "[recipe even]", "[recipe]"                  => "26: [recipe] should be [circuit], [mineral NAME] or [recipe NAME]"
@@ -55,4 +60,38 @@ test "a file needs a section of each kind" {
   expect mistake_in("") == "0: there's no [circuit] section"
   expect mistake_in(small_file.cut_text("[mineral").0) == "0: there's no [mineral NAME] section"
   expect mistake_in(small_file.cut_text("[recipe").0) == "0: there's no [recipe NAME] section"
+}
+
+test "a misspelled optional key isn't taken as left out" {
+  expect after_replacing("bypass_percent", "bypass").starts_with("6: bypass: expected one of ")
+}
+
+test "a breakage rate keeps all six of its places" (rate: BreakageRate) {
+  plant = read(small_file.replace("= 1 1 1", "= 1 {rate} 1"))
+  expect plant.minerals[0].breakages[1].rate == rate
+}
+
+test "minerals whose names differ only in case are kept apart" {
+  expect read(
+    small_file.replace("hard =", "Soft =").replace("mineral hard", "mineral Soft")
+  ).recipes == read(small_file).recipes
+}
+
+test "any list of sieves is read as it's written, or else refused" (sizes: List<Small>) {
+  openings: List<Opening> = sizes.map(size => 63 << size)
+  entry = Entry { line: 1, key: "sieves_um", value: openings.map(opening => "{opening}").join(" ") }
+  if not openings.is_empty() and openings == Set.of(openings).keys().sorted().reversed() {
+    expect read_sieves(entry).openings == openings
+  } else {
+    expect read_sieves(entry) fails Mistake { .. }
+  }
+}
+
+test "the example's sieves are refused with any two of them swapped" {
+  var sizes: List<Text> = ["2000", "1000", "500", "250", "125", "63"]
+  in_order = sizes.join(" ")
+  lower = each(1..6)
+  sizes.swap(each(0..lower), lower)
+  expect mistake_in(tile_works_file.replace(in_order, sizes.join(" ")))
+    .starts_with("4: sieves_um: sizes must go from coarse to fine")
 }
