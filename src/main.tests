@@ -29,6 +29,13 @@ test "batch gives the time, the energy and the fineness" with scenarios {
   })
 }
 
+test "a larger batch takes as long, and less energy for each ton" with scenarios {
+  with_plant(small_file.replace("holdup_t = 1", "holdup_t = 4"), () => {
+    report = run_command("plant batch even").stdout
+    expect report.contains("Grinding time  4 min 15 s\nEnergy         1.77 kWh/t\n")
+  })
+}
+
 test "batch says so if the target is out of reach" with scenarios {
   with_plant(small_file.replace("0.25 0.25 0.25", "0 0 0"), () => {
     result = run_command("plant batch hardest --hours 1")
@@ -118,6 +125,34 @@ test "run gives no figures for a product that hasn't come yet" with scenarios {
   })
 }
 
+test "run gives no grinding time until it's steady" with scenarios {
+  // The first is still gaining load. The second sends nothing back, and its product still drifts.
+  (feed, command, verdict) = each(
+    ("100 0 0 0", "plant run hardest --rate 5 --hours 1", "load still growing"),
+    ("0 0 100 0", "plant run hardest --rate 1.1 --hours 1", "not yet settled"),
+  )
+  with_plant(small_file.replace("100 0 0 0", feed), () => {
+    report = run_command(command).stdout
+    expect report.contains("At the end     {verdict}\n") and report.contains("Grinding time  -\n")
+    expect not report.contains(" min\n")
+  })
+}
+
+test "run says when the product misses the target" with scenarios {
+  with_plant(small_file.replace("percent = 40", "percent = 21.79"), () => {
+    report = run_command("plant run even --rate 8 --hours 4").stdout
+    expect report.contains("Residue        21.80%, which misses the target\n")
+  })
+}
+
+test "run lasts 100 hours, and its mass balance lists even a trace of a mineral" with scenarios {
+  with_plant(small_file.replace("hard = 50\nsoft = 50", "hard = 0.01\nsoft = 99.99"), () => {
+    report = run_command("plant run even --rate 10").stdout
+    expect report.starts_with("Feeding even at 10 t/h for 100 h, from empty\n")
+    expect report.contains("\nsoft     999.900 ") and report.contains("\nhard       0.100 ")
+  })
+}
+
 test "recommend gives a rate, what limits it, and the rates that it tried" with scenarios {
   // At a feed of f t/h, f * f / (16 - f) is returned, which passes 50 t/h just after 12.74.
   report = """
@@ -152,6 +187,13 @@ test "recommend exits with 1 if no rate settles" with scenarios {
     expect result.exit_code == 1
     expect result.stdout.contains("Recommended    none of the rates tried\n")
     expect result.stdout.contains("a longer run (--hours) may settle")
+  })
+}
+
+test "recommend doesn't suggest a longer run when that can't help" with scenarios {
+  with_plant(small_file.replace("0.25 0.25 0.25", "0 0 0"), () => {
+    result = run_command("plant recommend hardest --hours 1")
+    expect result.exit_code == 1 and not result.stdout.contains("Hint")
   })
 }
 
@@ -216,6 +258,15 @@ test "change gives no time unless both recipes settle" with scenarios {
   })
 }
 
+test "change gives no time after a runaway, even if the new recipe settles" with scenarios {
+  with_plant(small_file, () => {
+    result = run_command("plant change hardest softest --rate 10 --hours 4")
+    expect result.exit_code == 1
+    expect result.stdout.contains("Before        runs away\nAfter         3.33 t/h returned")
+    expect result.stdout.contains("recommend finds a rate that settles")
+  })
+}
+
 test "change reports an overflow under the old recipe, though the new one has none" with scenarios {
   // At 30 t/h, 90 t/h comes back. A quick return line has drained by the change's first reading.
   with_plant(small_file.replace("return_seconds = 30", "return_seconds = 1"), () => {
@@ -233,6 +284,11 @@ test "bad input exits with 2, and says what's wrong" with scenarios {
     expect run_command("absent batch even") == refusal("absent: no such file or folder")
     expect run_command("plant batch odd")
       == refusal("plant: there's no recipe \"odd\", only even, softest, hardest")
+    for near_miss in ["Even", "soft"] {
+      expect run_command("plant batch {near_miss}")
+        == refusal("plant: there's no recipe \"{near_miss}\", only even, softest, hardest")
+    }
+
     expect run_command("plant batch even --hours 1001").exit_code == 2
     expect run_command("plant run even --rate 0")
       == refusal("--rate must be 0.01 to 1000 (see --help)")

@@ -50,6 +50,8 @@ plant 0.01 9223372036854775807 > slow
 
 # A million tons pile up in each run, and all of them are accounted for.
 expect 0 'flint    1000000.000    1000.000    999000.000       0.000' huge run flint --rate 1000 --hours 1000
+# Each second's feed is rounded down, so the 999,000 t that come back each second are 2.8 g short.
+expect 0 'Returned load  3596399999.99 t/h' huge run flint --rate 1000 --hours 1000
 expect 1 'After         runs away' huge change flint flint --rate 1000 --hours 1000
 expect 1 'After         runs away' slow change chalk flint --rate 1000 --hours 1000
 expect 0 'load still growing' slow run chalk --rate 0.01 --hours 1000

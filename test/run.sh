@@ -36,5 +36,10 @@ expect_text out 'off it for        3 h 17 min  3 h 20 min  1 h 13 min'
 expect_exit 2 "$PROGRAM" missing batch porcelain
 expect_text err 'no such file or folder'
 
+if [ -w /dev/full ]; then
+  expect_exit 3 sh -c '"$0" "$1" batch porcelain > /dev/full' "$PROGRAM" "$plant"
+  expect_text err 'output was lost'
+fi
+
 expect_exit 0 "$PROGRAM" --help
 expect_text out usage
