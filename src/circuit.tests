@@ -37,6 +37,10 @@ test "the tile works matches the model, through a change of recipe" {
   expect_like_model(tile_works(), 60)
 }
 
+test "a slow return line and a sieve that sends nearly all back match the model" {
+  expect_like_model(Plant { ..tile_works(), return_seconds: 86_400, bypass: 99.99 }, 60)
+}
+
 test "nothing leaves the mill until it's full" {
   var circuit = Circuit.empty(small_plant())
   readings = circuit.run(small_plant(), recipe(soft: 50), 6, 11)

@@ -39,8 +39,15 @@ pub fn search(plant: Plant, recipe: Recipe, hours: Hours) -> Advice {
     trial.load_levels_off(Circuit.empty(plant), plant, feed, hours * 60)
   }
 
+  // The search only stops when there's no rate left between the best one and a refused one.
+  claim if result.best is some(best) and result.refused is some(next) {
+    next.rate.units == best.rate.units + 1 and next.objection is not none
+  }
+
   var advice = Advice {}, rate = highest_rate_to_try(plant, recipe)
   loop {
+    invariant advice.best is none
+    invariant if advice.refused is some(next) { rate < next.rate and next.objection is not none }
     invariant if advice.best is some(best) {
       identical(best, trial.from_empty(plant, recipe, best.rate, hours))
         and is_safe(plant, recipe, best)
@@ -53,6 +60,10 @@ pub fn search(plant: Plant, recipe: Recipe, hours: Hours) -> Advice {
   }
 
   while advice.untried_between() is some(between) {
+    invariant if advice.best is some(best) and advice.refused is some(next) {
+      best.rate < next.rate and next.objection is not none
+    }
+
     invariant if advice.best is some(best) {
       identical(best, trial.from_empty(plant, recipe, best.rate, hours))
         and is_safe(plant, recipe, best)
@@ -74,7 +85,7 @@ spec fn is_safe(plant: Plant, recipe: Recipe, run: Trial) -> Bool {
     and run.last().product.is_fine_enough(plant.target)
 }
 
-// The first rate that runs away, if a FeedRate can be that high.
+// The runaway limit, rounded up, if a FeedRate can be that high.
 fn highest_rate_to_try(plant: Plant, recipe: Recipe) -> FeedRate {
   Hundredths.units((100.0 * runaway.limit(plant, recipe)).ceil().to_int_clamped(1, 100_000))
 }

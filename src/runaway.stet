@@ -18,8 +18,11 @@ pub fn limit(plant: Plant, recipe: Recipe) -> F64 {
   60.0 * to_float(plant.holdup) / minutes
 }
 
+// Floats can put the limit a hair too high, which mustn't let in a rate that's exactly at it.
+const rounding_allowance = 1e-12
+
 pub fn is_over_limit(plant: Plant, recipe: Recipe, rate: FeedRate) -> Bool {
-  to_float(rate) >= limit(plant, recipe)
+  to_float(rate) >= limit(plant, recipe) * (1.0 - rounding_allowance)
 }
 
 // The mean time that a mineral's feed has to be ground before it passes the cut.

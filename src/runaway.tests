@@ -3,7 +3,7 @@ import ./circuit { Circuit }
 import ./model { tons }
 import ./samples { Sketch, mineral, recipe, small_plant, split }
 import ./trial
-import ./units { ton }
+import ./units { Hundredths, ton }
 
 test "the limit is the holdup over the time that the feed stays coarse" {
   expect limit(small_plant(), recipe(soft: 100)).is_near(40.0, 1e-9)
@@ -11,6 +11,15 @@ test "the limit is the holdup over the time that the feed stays coarse" {
   expect limit(small_plant(), recipe(soft: 50)).is_near(16.0, 1e-9)
   expect is_over_limit(small_plant(), recipe(soft: 100), 40)
   expect not is_over_limit(small_plant(), recipe(soft: 100), 39.99)
+}
+
+test "in a mill of any size, the rates over the limit begin exactly at it" {
+  // Each ton of holdup grinds 40 t/h of the soft mineral.
+  for hundredths in 1..=2500 {
+    plant = Plant { ..small_plant(), holdup: Hundredths.units(hundredths) }
+    expect is_over_limit(plant, recipe(soft: 100), Hundredths.units(40 * hundredths))
+    expect not is_over_limit(plant, recipe(soft: 100), Hundredths.units(40 * hundredths - 1))
+  }
 }
 
 test "a mineral that never breaks only matters if some of it is fed coarse" {
