@@ -17,8 +17,6 @@ pub fn grind(plant: Plant, recipe: Recipe, hours: Hours) -> Batch {
     invariant charge.is_ground_from(start)
 
     for mineral, edit masses in charge.minerals {
-      invariant charge.is_ground_from(start)
-
       breakage.grind(edit masses, plant.minerals[mineral].breakages)
     }
 

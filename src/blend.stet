@@ -41,15 +41,8 @@ pub fn Blend.minus(take self, part: Blend) -> Blend {
   claim every mineral in 0..result.minerals.size { result.is_minus(old self, part, mineral) }
 
   for mineral, edit masses in @minerals {
-    invariant @minerals.size == (old self).minerals.size
-    invariant every done in 0..mineral { @is_minus(old self, part, done) }
-    invariant every later in mineral..@minerals.size {
-      @minerals[later] == (old self).minerals[later]
-    }
-
     spec before = masses
     for class, edit mass in masses {
-      invariant masses.size == before.size
       invariant every at in 0..masses.size {
         masses[at] == before[at] - if at < class { part.mass_in(mineral, at) } else { 0 }
       }
@@ -91,8 +84,6 @@ pub fn Blend.distance(self, other: Blend) -> Mass {
 
   var distance = 0
   for mineral, masses in @minerals {
-    invariant distance == range_list(0, mineral).sum(at => @mineral_difference(other, at))
-
     spec before = distance
     for class, mass in masses {
       invariant distance

@@ -48,7 +48,6 @@ pub fn Split.of(percents: [Percent]) -> Split? {
   var shares_of_rest = List<Share>(), rest = hundred_percent
   for at, percent in percents[..percents.size - 1] {
     invariant rest == left_after(percents, at) and shares_of_rest.size == at
-    invariant are_shares_of_rest(shares_of_rest, percents)
 
     shares_of_rest.push(if rest == 0 { Share.percent(0) } else { Share.ratio(percent.units, rest) })
     rest -= percent.units
@@ -74,6 +73,8 @@ fn Split.spread(self, amount: Mass, edit masses: [Mass], first: Size) {
   var rest = amount
   for at, share in @shares_of_rest {
     invariant 0 <= rest <= amount
+
+    // Rounding down leaves up to two micrograms too many after each part.
     invariant if amount <= million_tons {
       0 <= rest * 10_000 - amount * left_after(@percents, at) <= 20_000 * at
     }

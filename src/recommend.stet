@@ -48,10 +48,6 @@ pub fn search(plant: Plant, recipe: Recipe, hours: Hours) -> Advice {
   loop {
     invariant advice.best is none
     invariant if advice.refused is some(next) { rate < next.rate and next.objection is not none }
-    invariant if advice.best is some(best) {
-      identical(best, trial.from_empty(plant, recipe, best.rate, hours))
-        and is_safe(plant, recipe, best)
-    }
 
     attempt = advice.try_rate(plant, recipe, rate, hours)
     advice.survey.push(attempt)

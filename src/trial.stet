@@ -97,7 +97,11 @@ pub fn from_circuit(
   Trial { rate, readings, circuit, verdict }
 }
 
-pub fn Trial.last(self) -> read Reading { @readings[@readings.size - 1] }
+pub fn Trial.last(self) -> read Reading {
+  claim @readings.last() == result
+
+  @readings[@readings.size - 1]
+}
 
 // Only the last quarter counts, since every run begins by changing.
 fn judge(readings: Readings) -> Verdict {

@@ -53,9 +53,6 @@ pub proof fn share_is_close(share: Share, part: Int, total: Int, mass: Mass) {
 
   taken = share.of(mass)
   prove taken * whole <= mass * share.parts < (taken + 1) * whole
-  prove taken * whole * total <= mass * share.parts * total <= mass * part * whole
-  prove mass * part * whole <= mass * (share.parts + 1) * total
-  prove mass * (share.parts + 1) * total < (taken + 2) * whole * total
 }
 
 expect Share.percent(100).of(Int.max_value()) == Int.max_value()
