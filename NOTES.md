@@ -33,7 +33,8 @@
 - A run's figures are those of its last minute. It's "steady" only if the product, as well as the
   returned load, has stayed within 0.01% (plus a milligram) for the last quarter. For the product, the
   differences in every class of every mineral are added up. Until then it has no grinding time.
-- A return line that overflows is reported, but the run goes on as if it hadn't.
+- A return line that overflows is reported, on either side of a change too, but the run goes on as if
+  it hadn't. It's looked at once a minute.
 - `run` exits with 0 even for a runaway, since that's its answer.
 - `recommend` steps down from the runaway limit by 10% at a time, and then narrows to 0.01 t/h. It can
   miss a band of good rates that's narrower than a step, and it adds no safety margin.

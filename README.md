@@ -51,26 +51,43 @@ The mill can only break so much in an hour. The *runaway limit* is its holdup di
 that the feed takes to pass the cut. [NOTES.md](NOTES.md) has the finer rules.
 
 ## How far it's checked
-**Proved:**
-- Grinding never adds to what would stay on any sieve. Discharging and returning material leave it
-  in its size class.
-- Each mineral's mass in the mill, the return line and the product adds up to what was fed, to the
-  microgram.
-- A list of sieves is accepted exactly when it isn't empty and strictly falls.
-- A recommended rate was itself simulated, and its returned load had stopped growing: it ended at most
-  0.01% and a milligram above every reading in the last quarter of the run. The rate is also under the
-  computed runaway limit, and its last minute's product passes the check against the target.
-- A batch is called done exactly when it passes that check.
-- From the reported end of mixed output to the end of the run, every minute passes the check against
-  the new recipe, and the minute before didn't.
+**Proved,** for any number of minerals and sieves:
+- **No mass is lost or made.** For each mineral, what a run holds and has made is what it began with
+  plus its feed, to the microgram. A batch ends with just as much of each as it was charged with.
+- **The feed is the recipe's.** Each second's is the rate, rounded down to a microgram, and a batch's is
+  the holdup. It's divided by the recipe's percentages, and then by each mineral's sizes, to within two
+  micrograms for each part that it's divided into.
+- **Nothing gets coarser.** Grinding never adds to what would stay on any sieve, and discharging and
+  returning material leave it in its size class. So no run or batch ends with more of a mineral above a
+  sieve's size than it began with and was fed.
+- **A list of sieves** is accepted exactly when it isn't empty and strictly falls.
+- **The readings are true.** A run has one for each minute, with all that's on its way back at the end
+  of that minute, and all the product that was made during it.
+- **A steady run** has kept its returned load and its product within 0.01% and a milligram of their last
+  readings, in every reading of its last quarter.
+- **A recommended rate** was itself simulated from empty, for the whole time, and settled in that way. What
+  was on its way back had stopped growing: it ended at most 0.01% and a milligram above what it was after
+  any minute of the last quarter. The return line could carry it at the end of every minute, and the last
+  minute's product meets the target. Any "next rate up" is 0.01 t/h higher.
+- **A batch** is called done exactly when its residue on the target's sieve is within the target.
+- **Mixed output.** From its reported end to the end of the run, every mineral's share of each minute's
+  product is within the tolerance of the new recipe, and in the minute before, that wasn't so. Its mass
+  is all the product until then. The new recipe starts on the circuit as the old one left it.
+
+**Where the proofs stop:** they go from a plant that has been read to results that haven't yet been
+printed, and are about calls that end without a panic. They say nothing of the time after a run, or of
+what happens between two readings. A recommended rate is proved to pass the check against the runaway
+limit, but that check and the limit are in floats, and are only tested.
 
 **Only tested:**
-- How much is fed, broken and sent back, and the readings that are taken of it. These are compared with
-  a separate model in floats, and with exact solutions.
-- The runaway limit, the residue that's compared with the target, and the check against a recipe.
-- That the search finds a rate, that the next one up is refused, and that the return line can carry it.
-- Reading the file, and every figure as it's printed, including energy.
+- How much is broken, discharged and sent back in a second, and that each mineral breaks at its own
+  rates. Runs and batches are compared with a separate model in floats, on the example and on generated
+  plants of one to four minerals and sieves, and with exact solutions.
+- The runaway limit, which is compared with worked cases and with what a steady mill holds.
+- That the search finds a rate, and that a batch stops at the first second that it could.
+- Reading the file and the command line, and every figure as it's printed, including energy.
 
-**Checked at run time:** the range of each input, and that no mass overflows or goes below zero.
+**Checked at run time:** the range of each input, that a plant's lists have matching sizes, and that no
+mass overflows or goes below zero.
 
 Nothing has been compared with a real mill, and the example's figures are made up.
