@@ -65,6 +65,7 @@ pub spec fn Trial.is_run_of(self, start: Circuit, plant: Plant, feed: Blend, hou
 }
 
 pub fn from_empty(plant: Plant, recipe: Recipe, rate: FeedRate, hours: Hours) -> Trial {
+  claim result.rate == rate
   spec feed = Blend.feed(plant, recipe, mass_per_second(rate))
   claim result.circuit.follows(Circuit.empty(plant), feed, hours * 3600)
   claim result.is_run_of(Circuit.empty(plant), plant, feed, hours)
