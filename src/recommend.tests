@@ -1,6 +1,6 @@
 import ./circuit { Circuit }
 import ./plant { Mineral, Target }
-import ./samples { Sketch, mineral, recipe, small_plant, split }
+import ./samples { Sketch, mineral, plant_with_grit, recipe, small_plant, split }
 
 // The recommended rate, and what's wrong with the next one up.
 fn outcome(plant: Plant, hours: Hours) -> (FeedRate?, Objection?) {
@@ -38,6 +38,12 @@ test "nothing is recommended if the run is too short for any rate to settle" {
 test "nothing is recommended if some coarse material never breaks" {
   plant = Plant { ..small_plant(), minerals: [mineral("soft", 1), mineral("flint", 0)] }
   expect outcome(plant, 1) == (none, :unsteady(:runs_away))
+}
+
+test "nothing is recommended while a trace of grit is slowly filling the mill" {
+  // The limit is 60 t/h. At 59.99 the load gains only 0.003% in a quarter of an hour, but it keeps
+  // that up for years.
+  expect search(plant_with_grit(1, 0.000001), recipe(soft: 99.99), 1).best?.rate is none
 }
 
 test "a feed that can't run away is tried from the highest rate there is" {

@@ -40,6 +40,19 @@ pub fn small_plant() -> Plant {
   }
 }
 
+// Its first mineral is a fine powder, of which the sieve sends back half. The second is the same,
+// but for some grit that's too coarse to pass the cut.
+pub fn plant_with_grit(grit: Percent, rate: BreakageRate) -> Plant {
+  Plant {
+    ..small_plant(),
+    bypass: 50,
+    minerals: [
+      Mineral { ..mineral("powder", 1), feed: split([0, 0, 0, 100]) },
+      Mineral { ..mineral("gritty", rate), feed: split([0, grit, 0, 100 - grit]) },
+    ],
+  }
+}
+
 pub type Small = Int where 0 <= it <= 4
 
 // Few values of each thing, so that zeros and ties are common.
