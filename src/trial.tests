@@ -1,6 +1,7 @@
 import ./blend { Blend }
+import ./model { tons }
 import ./plant { Mineral }
-import ./samples { mineral, recipe, small_plant, split }
+import ./samples { mineral, plant_with_grit, recipe, small_plant, split }
 
 fn verdict_on_hard_mineral(rate: FeedRate, hours: Hours) -> Verdict {
   from_empty(small_plant(), recipe(soft: 0), rate, hours).verdict
@@ -23,6 +24,20 @@ test "a trace that never breaks is a runaway, though the run doesn't show it yet
 
   trial = from_empty(plant, recipe(soft: 99.99), 1, 1)
   expect trial.verdict == :runs_away
+}
+
+test "a steady load stays within 0.1% for long after the run, however little grit there is" {
+  set_time_limit(120s)
+  plant = Plant {
+    ..plant_with_grit(each(0.01, 0.1, 1, 10), each(0.000001, 0.0001, 0.001, 0.01)),
+    bypass: each(0, 50),
+  }
+
+  run = from_empty(plant, recipe(soft: 99.99), 50, 1)
+  if run.verdict is :steady {
+    later = from_circuit(run.circuit, plant, recipe(soft: 99.99), 50, 30).last().returned
+    expect tons(later) <= 1.001 * tons(run.last().returned) + 1e-7
+  }
 }
 
 test "a mill that has only just filled isn't steady, even if nothing is sent back" {
