@@ -3,8 +3,10 @@
 ## Open questions about the spec
 - **What counts as "still growing"?** A load that approaches a level keeps rising by ever smaller
   amounts, so the rule needs a threshold. Here a load is growing if it ends more than 0.01% (plus a
-  milligram, for rounding) above any reading in the last quarter of the run. A very slow runaway
-  could hide under any threshold, so a rate at or over the runaway limit is refused as well.
+  milligram, for rounding) above any reading in the last quarter of the run. A slow climb could hide
+  under that, so it's also growing if it has over 0.1% still to gain before the level that the mass
+  balance gives, even if that would take years. At or over the runaway limit there's no such level.
+  The alternative is to ignore growth beyond some horizon, such as the time between clean-outs.
 - **What limits the mill?** The spec doesn't say why the load runs away. Here the mill is well mixed,
   holds a fixed mass and overflows the rest, so it can only break so much in an hour. Its power and
   its breakage rates don't depend on the load.

@@ -48,7 +48,9 @@ goes to the sieve. That sends back all that's coarser than the cut, and the bypa
 Then a fixed share of each class in the mill breaks. Energy is the mill's power over its output.
 
 The mill can only break so much in an hour. The *runaway limit* is its holdup divided by the mean time
-that the feed takes to pass the cut. [NOTES.md](NOTES.md) has the finer rules.
+that the feed takes to pass the cut. Under that limit, the same balance gives the level that the returned
+load is heading for, and a run isn't steady until it's within 0.1% of it. [NOTES.md](NOTES.md) has the
+finer rules.
 
 ## How far it's checked
 **Proved,** for any number of minerals and sieves:
@@ -76,14 +78,15 @@ that the feed takes to pass the cut. [NOTES.md](NOTES.md) has the finer rules.
 
 **Where the proofs stop:** they go from a plant that has been read to results that haven't yet been
 printed, and are about calls that end without a panic. They say nothing of the time after a run, or of
-what happens between two readings. A recommended rate is proved to pass the check against the runaway
-limit, but that check and the limit are in floats, and are only tested.
+what happens between two readings. A recommended rate is proved to pass the checks against the runaway
+limit and the load's level, but those are in floats, and are only tested.
 
 **Only tested:**
 - How much is broken, discharged and sent back in a second, and that each mineral breaks at its own
   rates. Runs and batches are compared with a separate model in floats, on the example and on generated
   plants of one to four minerals and sieves, and with exact solutions.
-- The runaway limit, which is compared with worked cases and with what a steady mill holds.
+- The runaway limit and the load's level, which are compared with worked cases and with steady runs,
+  and that a steady load stays within 0.1% long after the run.
 - That the search finds a rate, and that a batch stops at the first second that it could.
 - Reading the file and the command line, and every figure as it's printed, including energy.
 

@@ -78,6 +78,7 @@ spec fn is_safe(plant: Plant, recipe: Recipe, run: Trial) -> Bool {
     and has_settled(run.readings)
     and every reading in run.readings { is_carried(reading.returned, plant) }
     and not runaway.is_over_limit(plant, recipe, run.rate)
+    and not runaway.is_short_of_level(plant, recipe, run.rate, run.last().returned)
     and run.last().product.is_fine_enough(plant.target)
 }
 

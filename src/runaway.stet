@@ -1,10 +1,10 @@
-// The feed rate from which the returned load grows without end.
+// The feed rate from which the returned load grows without end, and where it levels off below that.
 //
 // Coarse material can only leave the circuit by breaking, and only breaks in the mill. So the mill
 // has to hold the feed rate times the time that the feed stays coarse. If that's all that it can
 // hold, or more, the rest piles up in the return line.
 import ./plant { FeedRate, Mineral, Plant, Recipe }
-import ./units { Percent, to_float }
+import ./units { Mass, Percent, milligram, to_float, ton }
 
 // In tons an hour. It's 0 if some coarse material never breaks, and infinite if none is coarse.
 pub fn limit(plant: Plant, recipe: Recipe) -> F64 {
@@ -23,6 +23,22 @@ const rounding_allowance = 1e-12
 
 pub fn is_over_limit(plant: Plant, recipe: Recipe, rate: FeedRate) -> Bool {
   to_float(rate) >= limit(plant, recipe) * (1.0 - rounding_allowance)
+}
+
+// Whether the load has more than 0.1% still to gain, however slowly. A milligram a second is
+// allowed for rounding. The rate has to be under the limit.
+pub fn is_short_of_level(plant: Plant, recipe: Recipe, rate: FeedRate, load: Mass) -> Bool {
+  returned_per_second = F64(load) / F64(plant.return_seconds)
+  level_per_second = level(plant, recipe, rate) * F64(ton) / 3600.0
+  level_per_second > 1.001 * returned_per_second + F64(milligram)
+}
+
+// The tons an hour that come back in the end. The mill's coarse share is then the rate's share of
+// the limit, and it discharges enough for what passes the sieve to equal the feed.
+fn level(plant: Plant, recipe: Recipe, rate: FeedRate) -> F64 {
+  feed = to_float(rate)
+  passing = (1.0 - feed / limit(plant, recipe)) * (1.0 - fraction(plant.bypass))
+  feed / passing - feed
 }
 
 // The mean time that a mineral's feed has to be ground before it passes the cut.

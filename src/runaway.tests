@@ -61,3 +61,22 @@ test "a steady mill's coarse share is its feed rate's share of the limit" (sketc
     expect tons(coarse).is_near(10.0 / limit(plant, plant.recipes[0]), 1e-4)  // It holds a ton.
   }
 }
+
+test "a load is short of its level from 0.1% under it" {
+  // The mill is half coarse, and half of the rest is sent back too. So 60 t/h is, for 30 seconds.
+  plant = Plant { ..small_plant(), bypass: 50 }
+  expect not is_short_of_level(plant, recipe(soft: 100), 20, ton / 2 * 9991 / 10_000)
+  expect is_short_of_level(plant, recipe(soft: 100), 20, ton / 2 * 9989 / 10_000)
+}
+
+test "a simulated load that has stopped changing is at its level" (sketch: Sketch) {
+  plant = sketch.plant()
+  var circuit = Circuit.empty(plant)
+  readings = circuit.run(plant, plant.recipes[0], 10, 120)
+  load = readings[119].returned
+  if (load - readings[89].returned).abs() <= load / 100_000 {
+    returned = tons(load) * 3600.0 / F64(plant.return_seconds)
+    expect returned.is_near(level(plant, plant.recipes[0], 10), 1e-6 + returned * 1e-5)
+    expect not is_short_of_level(plant, plant.recipes[0], 10, load)
+  }
+}

@@ -3,7 +3,7 @@ import ./blend { Blend }
 import ./circuit { Circuit, Reading }
 import ./plant { FeedRate, Hours, Plant, Recipe, mass_per_second }
 import ./runaway
-import ./units { Mass, ton }
+import ./units { Mass, milligram, ton }
 
 pub table Verdict | words: Str {
   runs_away       | "runs away"
@@ -92,10 +92,23 @@ pub fn from_circuit(
   claim result.circuit.mass() == (old circuit).mass() + hours * 3600 * mass_per_second(rate)
   claim result.is_run_of(old circuit, plant, feed, hours)
   claim (result.verdict is :runs_away) == runaway.is_over_limit(plant, recipe, rate)
+  claim if result.verdict is :steady {
+    not runaway.is_short_of_level(plant, recipe, rate, result.last().returned)
+  }
 
   readings = circuit.run(plant, recipe, rate, hours * 60)
-  verdict = if runaway.is_over_limit(plant, recipe, rate) { :runs_away } else { judge(readings) }
+  verdict = verdict_on(plant, recipe, rate, readings)
   Trial { rate, readings, circuit, verdict }
+}
+
+// Readings can't show growth that's slow enough, so the balance has to agree with them.
+fn verdict_on(plant: Plant, recipe: Recipe, rate: FeedRate, readings: Readings) -> Verdict {
+  if runaway.is_over_limit(plant, recipe, rate) { return :runs_away }
+  load = readings[readings.size - 1].returned
+  match judge(readings) {
+    :steady if runaway.is_short_of_level(plant, recipe, rate, load) => :growing
+    seen => seen
+  }
 }
 
 pub fn Trial.last(self) -> read Reading {
@@ -125,8 +138,6 @@ fn is_alike(reading: Reading, last: Reading) -> Bool {
   (reading.returned - last.returned).abs() <= slack(last.returned)
     and reading.product.distance(last.product) <= slack(last.product.total())
 }
-
-const milligram = ton / 1_000_000_000
 
 // How far a mass may move and still count as level.
 fn slack(mass: Mass) -> Mass { mass / 10_000 + milligram }

@@ -40,6 +40,17 @@ test "a steady load stays within 0.1% for long after the run, however little gri
   }
 }
 
+test "grit that can add less than 0.1% to the load doesn't keep it from being steady" {
+  // At 50 t/h these end up as 0.04% and 0.06% of the mill, which adds twice that to the load.
+  expect from_empty(plant_with_grit(0.04, 0.000083), recipe(soft: 99.99), 50, 1).verdict == :steady
+  expect from_empty(plant_with_grit(0.06, 0.000083), recipe(soft: 99.99), 50, 1).verdict == :growing
+}
+
+test "rounding doesn't keep the smallest load from being steady" {
+  plant = Plant { ..plant_with_grit(0, 1), holdup: 0.01, bypass: 0.01, return_seconds: 3600 }
+  expect from_empty(plant, recipe(soft: 50), 0.01, 24).verdict == :steady
+}
+
 test "a mill that has only just filled isn't steady, even if nothing is sent back" {
   flour = Mineral { ..mineral("flour", 0.01), feed: split([0, 0, 100, 0]) }
   plant = Plant { ..small_plant(), minerals: [flour, flour] }

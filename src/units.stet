@@ -4,6 +4,7 @@
 // A mass in micrograms.
 pub type Mass = Int where 0 <= it
 
+pub const milligram = 1000
 pub const ton = 1_000_000_000_000
 pub const million_tons = 1_000_000 * ton
 
