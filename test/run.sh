@@ -28,6 +28,11 @@ expect_exit 0 "$PROGRAM" "$plant" recommend porcelain
 expect_text out 'Recommended    23.49 t/h'
 expect_text out 'Next rate up   23.50 t/h: product too coarse'
 
+# In 24 hours, 7.79 t/h doesn't settle, and 8.66 misses this target. Some rates between them are good.
+sed 's/residue_percent = 12/residue_percent = 5.2/' "$plant" > finer
+expect_exit 0 "$PROGRAM" finer recommend porcelain --hours 24
+expect_text out 'Recommended    8.62 t/h'
+
 # Each mineral is back on the recipe at a time of its own, and the last of them ends the mixed output.
 expect_exit 0 "$PROGRAM" "$plant" change wall porcelain --rate 20
 expect_text out 'Mixed output  3 h 20 min, 66.46 t'
