@@ -1,4 +1,5 @@
 import ./circuit { Circuit }
+import ./model { tons }
 import ./plant { Mineral, Target }
 import ./samples { Sketch, mineral, plant_with_grit, recipe, small_plant, split }
 
@@ -29,6 +30,35 @@ test "the target limits the rate" {
   // At 5 t/h, the residue is 0.6 * 10 / (15 + 10), which is 24%.
   plant = Plant { ..small_plant(), target: Target { sieve: 2, residue: 24.02 } }
   expect outcome(plant, 4) == (5, :too_coarse)
+}
+
+// The slowest run that settles in two hours, of rates that go up by 1% at a time.
+fn slowest_steady_run(plant: Plant, recipe: Recipe) -> Trial {
+  var rate: FeedRate = 3
+  loop {
+    run = trial.from_empty(plant, recipe, rate, 2)
+    if run.verdict is :steady { return run }
+    rate += rate.div(100, :up)
+  }
+}
+
+fn rounded_up(number: F64) -> Hundredths {
+  Hundredths.units((100.0 * number).ceil().to_int() else panic("it's finite"))
+}
+
+test "no less is recommended than a good rate, however tight the target or the return line" {
+  set_time_limit(120s)
+  blend = recipe(soft: each(100, 95, 90, 80))
+  good = slowest_steady_run(small_plant(), blend)
+  Reading { product, returned, .. } = good.last()
+  residue = rounded_up(100.0 * F64(product.residue(2)) / F64(product.total()))
+  for plant in [
+    Plant { ..small_plant(), target: Target { sieve: 2, residue } },
+    Plant { ..small_plant(), return_capacity: rounded_up(tons(returned) * 3600.0 / 30.0) },
+  ] {
+    expect objection_to(plant, good) is none
+    expect (search(plant, blend, 2).best?.rate else 0) >= good.rate
+  }
 }
 
 test "nothing is recommended if the run is too short for any rate to settle" {
