@@ -38,7 +38,8 @@
 - A return line that overflows is reported, on either side of a change too, but the run goes on as if
   it hadn't. It's looked at once a minute.
 - `run` exits with 0 even for a runaway, since that's its answer.
-- `recommend` steps down from the runaway limit by 10% at a time, and then narrows to 0.01 t/h. It can
-  miss a band of good rates that's narrower than a step, and it adds no safety margin.
+- `recommend` steps down from the runaway limit by 10% at a time, and then narrows to 0.01 t/h. If no
+  step is good, it tries the slowest rate that settles. It can still find nothing if the run is so
+  short that no step settles, and then suggests a longer one. It adds no safety margin.
 - `change` runs each recipe for `--hours`, and gives a time only if both end steady. The time is in
   whole minutes, and goes by the minerals' shares alone, and not by fineness.

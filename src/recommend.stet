@@ -15,6 +15,8 @@ pub fn Attempt.needed_more_time(self) -> Bool {
   @objection is some(:unsteady(verdict)) and verdict is not :runs_away
 }
 
+fn Attempt.was_too_fast(self) -> Bool { @objection is some(:overflows | :too_coarse) }
+
 pub data Advice {
   // The rates that were tried in wide steps, from the highest down.
   survey: List<Attempt> = [],
@@ -52,7 +54,16 @@ pub fn search(plant: Plant, recipe: Recipe, hours: Hours) -> Advice {
     attempt = advice.try_rate(plant, recipe, rate, hours)
     advice.survey.push(attempt)
     if attempt.objection is none or attempt.objection == :unsteady(:filling) { break }
-    rate = FeedRate.of(rate - rate.div(10, :up)) else break
+    rate = step_down(rate) else break
+  }
+
+  // One step can pass over all the good rates, from too fast to too slow to settle. If there are
+  // any, the slowest rate that settles is among them, since it's the finest and sends back least.
+  if advice.best is none
+      and advice.survey.last_where(attempt => attempt.was_too_fast()) is some(above)
+      and slowest_steady_below(plant, recipe, above.rate, hours) is some(slowest) {
+    advice.refused = above
+    _ = advice.try_rate(plant, recipe, slowest, hours)
   }
 
   while advice.untried_between() is some(between) {
@@ -87,6 +98,21 @@ fn highest_rate_to_try(plant: Plant, recipe: Recipe) -> FeedRate {
   Hundredths.units((100.0 * runaway.limit(plant, recipe)).ceil().to_int_clamped(1, 100_000))
 }
 
+fn step_down(rate: FeedRate) -> FeedRate? { FeedRate.of(rate - rate.div(10, :up)) }
+
+// `steady` settles in time, and the rate a step down from it doesn't.
+fn slowest_steady_below(plant: Plant, recipe: Recipe, steady: FeedRate, hours: Hours) -> FeedRate? {
+  claim if result is some(rate) { rate < steady }
+
+  var low = try step_down(steady), high = steady
+  while halfway(low, high) is some(rate) {
+    is_steady = trial.from_empty(plant, recipe, rate, hours).verdict is :steady
+    if is_steady { high = rate } else { low = rate }
+  }
+
+  if high < steady { high } else { none }
+}
+
 fn Advice.try_rate(
   edit self,
   plant: Plant,
@@ -107,10 +133,10 @@ fn Advice.try_rate(
   attempt
 }
 
-// The rate halfway between the best and the refused one, until they're next to each other.
-fn Advice.untried_between(self) -> FeedRate? {
-  low = try @best?.rate
-  high = try @refused?.rate
+fn Advice.untried_between(self) -> FeedRate? { halfway(try @best?.rate, try @refused?.rate) }
+
+// It's none once the two are next to each other.
+fn halfway(low: FeedRate, high: FeedRate) -> FeedRate? {
   if high - low > 0.01 { (low + high).div(2, :down) } else { none }
 }
 
