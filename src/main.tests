@@ -279,6 +279,19 @@ test "change reports an overflow under the old recipe, though the new one has no
   })
 }
 
+test "change reports an overflow that's over within a minute" with scenarios {
+  // The new feed is all fine. It flushes the coarse quarter of the mill into the return line at
+  // over 100 t/h, until that has been ground.
+  plant = small_file
+    .replace("return_seconds = 30", "return_seconds = 1")
+    .replace("soft]\nfeed_percent = 100 0 0 0", "soft]\nfeed_percent = 0 0 0 100")
+    .replace("0.25 0.25 0.25", "4 4 4")
+  with_plant(plant, () => {
+    report = run_command("plant change hardest softest --rate 40 --new-rate 400 --hours 1").stdout
+    expect report.contains("Return line   overflows 1 min after the change\n")
+  })
+}
+
 test "bad input exits with 2, and says what's wrong" with scenarios {
   with_plant(small_file, () => {
     expect run_command("absent batch even") == refusal("absent: no such file or folder")
