@@ -96,6 +96,10 @@ pub fn from_circuit(
     not runaway.is_short_of_level(plant, recipe, rate, result.last().returned)
   }
 
+  claim if result.minutes_to_overflow(plant) is none {
+    never_overflows(old circuit, plant, feed, hours * 3600)
+  }
+
   readings = circuit.run(plant, recipe, rate, hours * 60)
   verdict = verdict_on(plant, recipe, rate, readings)
   Trial { rate, readings, circuit, verdict }
@@ -146,6 +150,13 @@ fn slack(mass: Mass) -> Mass { mass / 10_000 + milligram }
 pub spec fn is_carried(load: Int, plant: Plant) -> Bool {
   capacity = plant.return_capacity else return true
   load * 3600 < (capacity.units * ton / 100 + 1) * plant.return_seconds
+}
+
+// The return line can carry its load after every step of a run from `start`.
+pub spec fn never_overflows(start: Circuit, plant: Plant, feed: Blend, seconds: Int) -> Bool {
+  every second in 0..seconds {
+    start.after(plant, feed, second + 1) is some(circuit) and is_carried(circuit.load(), plant)
+  }
 }
 
 // How long the returned load takes to exceed what the return line can carry, to the minute above.
