@@ -36,7 +36,7 @@
   returned load, has stayed within 0.01% (plus a milligram) for the last quarter. For the product, the
   differences in every class of every mineral are added up. Until then it has no grinding time.
 - A return line that overflows is reported, on either side of a change too, but the run goes on as if
-  it hadn't. It's looked at once a minute.
+  it hadn't. One second over its capacity counts, and the time is rounded up to a minute.
 - `run` exits with 0 even for a runaway, since that's its answer.
 - `recommend` steps down from the runaway limit by 10% at a time, and then narrows to 0.01 t/h. If no
   step is good, it tries the slowest rate that settles. It can still find nothing if the run is so

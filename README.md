@@ -64,12 +64,13 @@ finer rules.
   sieve's size than it began with and was fed.
 - **A list of sieves** is accepted exactly when it isn't empty and strictly falls.
 - **The readings are true.** A run has one for each minute, with all that's on its way back at the end
-  of that minute, and all the product that was made during it.
+  of that minute, the most that was after any of its seconds, and all the product made during it.
+- **An overflow** of the return line is found if it's over its capacity after any second of a run.
 - **A steady run** has kept its returned load and its product within 0.01% and a milligram of their last
   readings, in every reading of its last quarter.
 - **A recommended rate** was itself simulated from empty, for the whole time, and settled in that way. What
   was on its way back had stopped growing: it ended at most 0.01% and a milligram above what it was after
-  any minute of the last quarter. The return line could carry it at the end of every minute, and the last
+  any minute of the last quarter. The return line could carry it after every second, and the last
   minute's product meets the target. Any "next rate up" is 0.01 t/h higher.
 - **A batch** is called done exactly when its residue on the target's sieve is within the target.
 - **Mixed output.** From its reported end to the end of the run, every mineral's share of each minute's

@@ -63,7 +63,7 @@ test "there's no time if either recipe runs away, however wide the tolerance" {
 // The first mineral's grams in each minute's kilogram, against a recipe of 50% and half a point.
 fn minutes_mixed(grams: [Mass]) -> Size {
   readings = grams.map(first => {
-    Reading { returned: 0, product: Blend { minerals: [[first], [1000 - first]] } }
+    Reading { returned: 0, peak: 0, product: Blend { minerals: [[first], [1000 - first]] } }
   })
 
   minutes_until_always(readings, product => is_clean(product, recipe(soft: 50), 0.5))

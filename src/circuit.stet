@@ -11,6 +11,8 @@ pub type Circuit { pub readonly stocks: List<Stock> }
 pub data Reading {
   // What's on its way back to the mill at the end of the minute.
   returned: Mass,
+  // The most that was on its way back after any second of the minute.
+  peak: Mass,
   // What passed the sieve during the minute.
   product: Blend,
 }
@@ -73,12 +75,28 @@ pub spec fn Reading.is_between(self, start: Circuit, end: Circuit) -> Bool {
     }
 }
 
+// The highest load after any of the steps between two times, in a run that starts from this
+// circuit.
+pub spec fn Circuit.peak_load(self, plant: Plant, feed: Blend, from: Int, to: Int) -> Int? {
+  claim if result is some(peak) {
+    every second in from..to {
+      @after(plant, feed, second + 1) is some(then) and then.load() <= peak
+    }
+  }
+
+  decreases max(to - from, 0)
+
+  if to <= from { return 0 }
+  max(try @peak_load(plant, feed, from, to - 1), (try @after(plant, feed, to)).load())
+}
+
 // Each reading is true of its own minute, in a run that starts from this circuit.
 pub spec fn Circuit.gives(self, plant: Plant, feed: Blend, readings: [Reading]) -> Bool {
   every minute, reading in readings {
     @after(plant, feed, minute * 60) is some(start)
       and @after(plant, feed, minute * 60 + 60) is some(end)
       and reading.is_between(start, end)
+      and @peak_load(plant, feed, minute * 60, minute * 60 + 60) == reading.peak
   }
 }
 
@@ -108,14 +126,17 @@ pub fn Circuit.run(
 
     spec start = self
     before = @product()
+    var peak: Mass = 0
     for second in 0..60 {
       invariant @follows(old self, feed, minute * 60 + second)
       invariant (old self).after(plant, feed, minute * 60 + second) == self
+      invariant (old self).peak_load(plant, feed, minute * 60, minute * 60 + second) == peak
 
       @step(plant, feed, sent_back)
+      peak = max(peak, @returned())
     }
 
-    reading = Reading { returned: @returned(), product: @product().minus(before) }
+    reading = Reading { returned: @returned(), peak, product: @product().minus(before) }
     prove reading.is_between(start, self)
     readings.push(reading)
   }

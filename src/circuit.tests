@@ -7,7 +7,13 @@ fn expect_like_model(plant: Plant, minutes: Size) {
   var circuit = Circuit.empty(plant), model = Model.empty(plant), readings = List<Reading>()
   for recipe in plant.recipes {
     for reading in circuit.run(plant, recipe, 36, minutes) {
-      for _ in 0..60 { model.step(plant, recipe, 36.0) }
+      var peak = 0.0
+      for _ in 0..60 {
+        model.step(plant, recipe, 36.0)
+        peak = max(peak, model.load())
+      }
+
+      expect tons(reading.peak).is_near(peak, 1e-6)
       expect tons(reading.returned).is_near(model.load(), 1e-6)
       readings.push(reading)
     }

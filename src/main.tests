@@ -268,14 +268,26 @@ test "change gives no time after a runaway, even if the new recipe settles" with
 }
 
 test "change reports an overflow under the old recipe, though the new one has none" with scenarios {
-  // At 30 t/h, 90 t/h comes back. A quick return line has drained by the change's first reading.
+  // At 27 t/h, 56 t/h comes back. A quick return line is down to 39 a second after the change.
+  with_plant(small_file.replace("return_seconds = 30", "return_seconds = 1"), () => {
+    overflow = "Return line    overflows after 5 min\n"
+    expect run_command("plant run softest --rate 27 --hours 4").stdout.contains(overflow)
+
+    report = run_command("plant change softest even --rate 27 --new-rate 2 --hours 4").stdout
+    expect not report.contains("after the change")
+    expect report.contains("Return line   overflows before the change, 5 min from empty\n")
+  })
+}
+
+test "change reports an overflow that lasts a second into the new recipe" with scenarios {
+  // At 30 t/h, 90 t/h comes back, and 69 still does a second after the change.
   with_plant(small_file.replace("return_seconds = 30", "return_seconds = 1"), () => {
     overflow = "Return line    overflows after 3 min\n"
     expect run_command("plant run softest --rate 30 --hours 4").stdout.contains(overflow)
 
     report = run_command("plant change softest even --rate 30 --new-rate 2 --hours 4").stdout
-    expect not report.contains("after the change")
     expect report.contains("Return line   overflows before the change, 3 min from empty\n")
+    expect report.contains("Return line   overflows 1 min after the change\n")
   })
 }
 

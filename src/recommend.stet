@@ -35,10 +35,11 @@ pub fn search(plant: Plant, recipe: Recipe, hours: Hours) -> Advice {
 
   claim if result.best is some(best) { is_safe(plant, recipe, best) }
 
-  // What's really on its way back has stopped growing, whatever the readings say.
+  // What's really on its way back has stopped growing and always fitted, whatever the readings say.
   claim if result.best is some(best) {
     feed = Blend.feed(plant, recipe, mass_per_second(best.rate))
     trial.load_levels_off(Circuit.empty(plant), plant, feed, hours * 60)
+      and trial.never_overflows(Circuit.empty(plant), plant, feed, hours * 3600)
   }
 
   // The search only stops when there's no rate left between the best one and a refused one.
@@ -87,7 +88,7 @@ spec fn is_safe(plant: Plant, recipe: Recipe, run: Trial) -> Bool {
 
   has_stopped_growing(run.readings)
     and has_settled(run.readings)
-    and every reading in run.readings { is_carried(reading.returned, plant) }
+    and every reading in run.readings { is_carried(reading.peak, plant) }
     and not runaway.is_over_limit(plant, recipe, run.rate)
     and not runaway.is_short_of_level(plant, recipe, run.rate, run.last().returned)
     and run.last().product.is_fine_enough(plant.target)
@@ -144,7 +145,7 @@ fn objection_to(plant: Plant, run: Trial) -> Objection? {
   // Nothing else is held against a rate.
   claim (result is none)
     == (run.verdict is :steady
-      and every reading in run.readings { is_carried(reading.returned, plant) }
+      and every reading in run.readings { is_carried(reading.peak, plant) }
       and run.last().product.is_fine_enough(plant.target))
 
   if run.verdict is not :steady { return :unsteady(run.verdict) }

@@ -73,6 +73,10 @@ pub fn from_empty(plant: Plant, recipe: Recipe, rate: FeedRate, hours: Hours) ->
     load_levels_off(Circuit.empty(plant), plant, feed, hours * 60)
   }
 
+  claim if result.minutes_to_overflow(plant) is none {
+    never_overflows(Circuit.empty(plant), plant, feed, hours * 3600)
+  }
+
   // The mass balance adds up to the feed rate times the hours, less under a microgram a second.
   claim 0 <= hours * rate.units * (ton / 100) - result.circuit.mass() < hours * 3600
 
@@ -161,16 +165,16 @@ pub spec fn never_overflows(start: Circuit, plant: Plant, feed: Blend, seconds: 
 
 // How long the returned load takes to exceed what the return line can carry, to the minute above.
 pub fn Trial.minutes_to_overflow(self, plant: Plant) -> Size? {
-  claim (result is none) == every reading in @readings { is_carried(reading.returned, plant) }
+  claim (result is none) == every reading in @readings { is_carried(reading.peak, plant) }
   claim if result is some(minutes) {
     1 <= minutes <= @readings.size
-      and not is_carried(@readings[minutes - 1].returned, plant)
-      and every earlier in 0..minutes - 1 { is_carried(@readings[earlier].returned, plant) }
+      and not is_carried(@readings[minutes - 1].peak, plant)
+      and every earlier in 0..minutes - 1 { is_carried(@readings[earlier].peak, plant) }
   }
 
   capacity = try plant.return_capacity
   minute = try @readings.find_where(reading => {
-    i128(reading.returned) * 3600 / plant.return_seconds > i128(capacity.units) * (ton / 100)
+    i128(reading.peak) * 3600 / plant.return_seconds > i128(capacity.units) * (ton / 100)
   })
 
   minute + 1

@@ -62,7 +62,8 @@ test "a mill that has only just filled isn't steady, even if nothing is sent bac
 fn verdict_on_changes(changes: [Int; 3]) -> Verdict {
   product = Blend { minerals: [[0, ton]] }
   judge(List.filled_by(12, minute => {
-    Reading { returned: ton + if minute < 9 { 0 } else { changes[minute - 9] }, product }
+    returned = ton + if minute < 9 { 0 } else { changes[minute - 9] }
+    Reading { returned, peak: returned, product }
   }))
 }
 
@@ -81,7 +82,7 @@ fn verdict_on_product(odd_minute: Size, moved: Mass) -> Verdict {
   judge(List.filled_by(12, minute => {
     coarse = if minute == odd_minute { moved } else { 0 }
     product = Blend { minerals: [[0, ton / 2], [0, ton / 4], [coarse, ton / 4 - coarse]] }
-    Reading { returned: ton, product }
+    Reading { returned: ton, peak: ton, product }
   }))
 }
 
@@ -93,7 +94,7 @@ test verdict_on_product {
   8, ton / 4     => :steady
 }
 
-test "the return line overflows in the first minute that ends above its capacity" {
+test "the return line overflows in the first minute that takes it above its capacity" {
   plant = Plant { ..small_plant(), return_capacity: 120 }
   trial = from_empty(plant, recipe(soft: 0), 12, 1)
   minutes = trial.minutes_to_overflow(plant) else panic("the load runs away")
