@@ -11,8 +11,16 @@ test "with nothing sent back, the old recipe washes out as it would from a stirr
 
   // The mill holds 10 minutes of feed, so 1% is left after 10 * ln 100 = 46.05 minutes.
   mixed = run(plant, stage(100, 6), stage(0, 6), 1, 4).mixed else panic("it settles")
-  expect mixed.minutes == 46
-  expect (mixed.mass - 46 * ton / 10).abs() < ton / 1_000_000
+  expect mixed.minutes == 47
+  expect (mixed.mass - 47 * ton / 10).abs() < ton / 1_000_000
+}
+
+test "a minute isn't clean just because it's on the recipe on average" {
+  flour = Mineral { ..mineral("flour", 1), feed: split([0, 0, 0, 100]) }
+  plant = Plant { ..small_plant(), minerals: [flour, flour] }
+
+  // The first second's product is 86% the old recipe, and the first minute's just under 10%.
+  expect run(plant, stage(100, 600), stage(0, 600), 10, 1).mixed?.minutes == 1
 }
 
 test "a hard mineral lingers longer than a soft one" {
