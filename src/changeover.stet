@@ -1,7 +1,7 @@
 // How long the output stays mixed after the feed switches from one recipe to another.
 import ./blend { Blend }
 import ./circuit { Reading }
-import ./plant { FeedRate, Hours, Plant, Recipe }
+import ./plant { FeedRate, Hours, Plant, Recipe, mass_per_second }
 import ./trial { Trial }
 import ./units { Hundredths, Mass, hundred_percent }
 
@@ -36,6 +36,15 @@ spec fn matches(product: Blend, recipe: Recipe, tolerance: Tolerance) -> Bool {
   }
 }
 
+// There is some product, and this mineral's percentage of it is within the tolerance of the
+// recipe's.
+spec fn is_within(made: [Int], recipe: Recipe, mineral: Int, tolerance: Tolerance) -> Bool {
+  made.sum() > 0
+    and made.get(mineral) is some(mass)
+    and recipe.minerals.percents.get(mineral) is some(percent)
+    and (mass * 10_000 - made.sum() * percent.units).abs() <= made.sum() * tolerance.units
+}
+
 // Runs the old recipe from empty, and then the new one for just as long.
 pub fn run(plant: Plant, from: Stage, to: Stage, tolerance: Tolerance, hours: Hours) -> Changeover {
   // The new recipe is fed to the circuit as the old one left it.
@@ -55,6 +64,14 @@ pub fn run(plant: Plant, from: Stage, to: Stage, tolerance: Tolerance, hours: Ho
       and (mixed.minutes == 0
         or not matches(readings[mixed.minutes - 1].product, to.recipe, tolerance))
       and mixed.mass == readings[..mixed.minutes].sum(reading => reading.product.mass())
+  }
+
+  spec feed = Blend.feed(plant, to.recipe, mass_per_second(to.rate))
+  claim if result.mixed is some(mixed) {
+    every second in mixed.minutes * 60..hours * 3600 {
+      result.before.circuit.made_in(plant, feed, second) is some(made)
+        and every mineral in 0..made.size { is_within(made, to.recipe, mineral, tolerance) }
+    }
   }
 
   claim (result.mixed is not none)

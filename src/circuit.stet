@@ -61,6 +61,19 @@ fn Circuit.stepped(self, plant: Plant, feed: Blend) -> Circuit? {
   next
 }
 
+// Each mineral's product in one second of a run that starts from this circuit, counting from 0.
+pub spec fn Circuit.made_in(self, plant: Plant, feed: Blend, second: Int) -> [Int]? {
+  (try @after(plant, feed, second + 1)).made_since(try @after(plant, feed, second))
+}
+
+pub spec fn Circuit.made_since(self, earlier: Circuit) -> [Int] {
+  range_list(0, @stocks.size).map(mineral => @made_of(mineral) - earlier.made_of(mineral))
+}
+
+spec fn Circuit.made_of(self, mineral: Int) -> Int {
+  if 0 <= mineral < @stocks.size { @stocks[mineral].product.sum() } else { 0 }
+}
+
 // It has the load at the end, and all the product that was made since the start.
 pub spec fn Reading.is_between(self, start: Circuit, end: Circuit) -> Bool {
   @returned == end.load()
