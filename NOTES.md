@@ -41,5 +41,5 @@
 - `recommend` steps down from the runaway limit by 10% at a time, and then narrows to 0.01 t/h. If no
   step is good, it tries the slowest rate that settles. It can still find nothing if the run is so
   short that no step settles, and then suggests a longer one. It adds no safety margin.
-- `change` runs each recipe for `--hours`, and gives a time only if both end steady. The time is in
-  whole minutes, and goes by the minerals' shares alone, and not by fineness.
+- `change` runs each recipe for `--hours`, and gives a time only if both end steady. Each second's
+  product is judged by the minerals' shares alone, and not by fineness. Times are rounded up to a minute.

@@ -73,9 +73,9 @@ finer rules.
   any minute of the last quarter. The return line could carry it after every second, and the last
   minute's product meets the target. Any "next rate up" is 0.01 t/h higher.
 - **A batch** is called done exactly when its residue on the target's sieve is within the target.
-- **Mixed output.** From its reported end to the end of the run, every mineral's share of each minute's
-  product is within the tolerance of the new recipe, and in the minute before, that wasn't so. Its mass
-  is all the product until then. The new recipe starts on the circuit as the old one left it.
+- **Mixed output.** From its reported end to the end of the run, every mineral's share of each second's
+  product is within the tolerance of the new recipe, and in some second of the minute before, that wasn't
+  so. Its mass is all the product until then. The new recipe starts on the circuit as the old one left it.
 
 **Where the proofs stop:** they go from a plant that has been read to results that haven't yet been
 printed, and are about calls that end without a panic. They say nothing of the time after a run, or of

@@ -1,6 +1,6 @@
 // How long the output stays mixed after the feed switches from one recipe to another.
 import ./blend { Blend }
-import ./circuit { Reading }
+import ./circuit { Circuit }
 import ./plant { FeedRate, Hours, Plant, Recipe, mass_per_second }
 import ./trial { Trial }
 import ./units { Hundredths, Mass, hundred_percent }
@@ -10,30 +10,16 @@ pub type Tolerance = Hundredths where 0.01 <= it <= 100
 
 pub data Stage { recipe: Recipe, rate: FeedRate }
 
-// The output up to the end of the last minute in which it was off the new recipe.
+// The output up to the end of the last minute in which any of it was off the new recipe.
 pub data Mixed { minutes: Size, mass: Mass }
 
 pub data Changeover {
   before: Trial,
   after: Trial,
+  // For each mineral, the seconds until its share was off the new recipe for the last time.
+  lags: List<Size>,
   // None unless both runs end steady, and the second ends on its recipe.
   mixed: Mixed?,
-}
-
-// There is some product, and this mineral's percentage of it is within the tolerance of the
-// recipe's.
-spec fn has_its_share(product: Blend, recipe: Recipe, mineral: Int, tolerance: Tolerance) -> Bool {
-  product.mass() > 0
-    and product.minerals.get(mineral) is some(masses)
-    and recipe.minerals.percents.get(mineral) is some(percent)
-    and (masses.sum() * 10_000 - product.mass() * percent.units).abs()
-      <= product.mass() * tolerance.units
-}
-
-spec fn matches(product: Blend, recipe: Recipe, tolerance: Tolerance) -> Bool {
-  every mineral in 0..recipe.minerals.percents.size {
-    has_its_share(product, recipe, mineral, tolerance)
-  }
 }
 
 // There is some product, and this mineral's percentage of it is within the tolerance of the
@@ -45,6 +31,27 @@ spec fn is_within(made: [Int], recipe: Recipe, mineral: Int, tolerance: Toleranc
     and (mass * 10_000 - made.sum() * percent.units).abs() <= made.sum() * tolerance.units
 }
 
+// The mineral has its share in every second from `lag` to `end`, and didn't in the one before.
+spec fn is_lag(
+  lag: Int,
+  start: Circuit,
+  plant: Plant,
+  feed: Blend,
+  recipe: Recipe,
+  mineral: Int,
+  tolerance: Tolerance,
+  end: Int,
+) -> Bool {
+  0 <= lag <= end
+    and every second in lag..end {
+      start.made_in(plant, feed, second) is some(made)
+        and is_within(made, recipe, mineral, tolerance)
+    }
+    and (lag == 0
+      or start.made_in(plant, feed, lag - 1) is some(made)
+        and not is_within(made, recipe, mineral, tolerance))
+}
+
 // Runs the old recipe from empty, and then the new one for just as long.
 pub fn run(plant: Plant, from: Stage, to: Stage, tolerance: Tolerance, hours: Hours) -> Changeover {
   // The new recipe is fed to the circuit as the old one left it.
@@ -54,34 +61,37 @@ pub fn run(plant: Plant, from: Stage, to: Stage, tolerance: Tolerance, hours: Ho
     trial.from_circuit(result.before.circuit, plant, to.recipe, to.rate, hours),
   )
 
-  // All the output after that time is clean, and the minute before it wasn't.
-  claim if result.mixed is some(mixed) {
-    readings = result.after.readings
-    mixed.minutes < readings.size
-      and every minute in mixed.minutes..readings.size {
-        matches(readings[minute].product, to.recipe, tolerance)
-      }
-      and (mixed.minutes == 0
-        or not matches(readings[mixed.minutes - 1].product, to.recipe, tolerance))
-      and mixed.mass == readings[..mixed.minutes].sum(reading => reading.product.mass())
+  spec feed = Blend.feed(plant, to.recipe, mass_per_second(to.rate))
+  claim result.lags.size == to.recipe.minerals.percents.size
+  claim every mineral, lag in result.lags {
+    is_lag(lag, result.before.circuit, plant, feed, to.recipe, mineral, tolerance, hours * 3600)
   }
 
-  spec feed = Blend.feed(plant, to.recipe, mass_per_second(to.rate))
+  // All the output after that time is clean.
   claim if result.mixed is some(mixed) {
     every second in mixed.minutes * 60..hours * 3600 {
       result.before.circuit.made_in(plant, feed, second) is some(made)
-        and every mineral in 0..made.size { is_within(made, to.recipe, mineral, tolerance) }
+        and every mineral in 0..result.lags.size { is_within(made, to.recipe, mineral, tolerance) }
     }
+  }
+
+  // Some of the minute before it wasn't.
+  claim if result.mixed is some(mixed) {
+    readings = result.after.readings
+    mixed.minutes < readings.size
+      and (mixed.minutes == 0 or any lag in result.lags { lag > (mixed.minutes - 1) * 60 })
+      and mixed.mass == readings[..mixed.minutes].sum(reading => reading.product.mass())
   }
 
   claim (result.mixed is not none)
     == (result.before.verdict is :steady
       and result.after.verdict is :steady
-      and matches(result.after.last().product, to.recipe, tolerance))
+      and every lag in result.lags { lag <= hours * 3600 - 60 })
 
   before = trial.from_empty(plant, from.recipe, from.rate, hours)
   after = trial.from_circuit(before.circuit, plant, to.recipe, to.rate, hours)
-  minutes = minutes_until_always(after.readings, product => is_clean(product, to.recipe, tolerance))
+  lags = find_lags(before.circuit, plant, to, tolerance, hours * 3600)
+  minutes = (lags.max() else panic("a recipe has some mineral")).ceil_div(60)
   is_known =
     before.verdict is :steady and after.verdict is :steady and minutes < after.readings.size
   mass = after.readings[..minutes].sum(reading => reading.product.total())
@@ -90,46 +100,65 @@ pub fn run(plant: Plant, from: Stage, to: Stage, tolerance: Tolerance, hours: Ho
     reading => reading.product.total(),
     reading => reading.product.mass(),
   )
-  Changeover { before, after, mixed: if is_known { Mixed { minutes, mass } } else { none } }
+  Changeover { before, after, lags, mixed: if is_known { Mixed { minutes, mass } } else { none } }
 }
 
-// How long one mineral's share is off the new recipe.
-pub fn mineral_lag(after: Trial, recipe: Recipe, mineral: Size, tolerance: Tolerance) -> Size {
-  claim every minute in result..after.readings.size {
-    has_its_share(after.readings[minute].product, recipe, mineral, tolerance)
+// Steps through the new recipe's run again, since its readings only have each minute's total, and
+// that can be on the recipe while some of its seconds aren't.
+fn find_lags(
+  start: Circuit,
+  plant: Plant,
+  to: Stage,
+  tolerance: Tolerance,
+  seconds: Size,
+) -> List<Size> {
+  spec fed = Blend.feed(plant, to.recipe, mass_per_second(to.rate))
+  claim result.size == to.recipe.minerals.percents.size
+  claim every mineral, lag in result {
+    is_lag(lag, start, plant, fed, to.recipe, mineral, tolerance, seconds)
   }
 
-  claim result == 0
-    or not has_its_share(after.readings[result - 1].product, recipe, mineral, tolerance)
+  feed = Blend.feed(plant, to.recipe, mass_per_second(to.rate))
+  var circuit = copy start, lags = List<Size>.filled(to.recipe.minerals.percents.size, 0)
+  for second in 0..seconds {
+    invariant start.after(plant, feed, second) == circuit
+    invariant lags.size == to.recipe.minerals.percents.size
+    invariant every mineral, lag in lags {
+      is_lag(lag, start, plant, feed, to.recipe, mineral, tolerance, second)
+    }
 
-  minutes_until_always(after.readings, product => is_on_recipe(product, recipe, mineral, tolerance))
-}
-
-// Looks from the end, because a share can cross its goal and leave it again.
-fn minutes_until_always(readings: [Reading], is_right: fn(Blend) -> Bool) -> Size {
-  for minute, reading in reverse readings {
-    if not is_right(reading.product) { return minute + 1 }
+    made = circuit.run_one_second(plant, feed)
+    prove start.made_in(plant, feed, second) == made
+    extend_lags(edit lags, second, made, to.recipe, tolerance)
   }
 
-  0
+  lags
 }
 
-fn is_clean(product: Blend, recipe: Recipe, tolerance: Tolerance) -> Bool {
-  claim result == matches(product, recipe, tolerance)
-
-  for mineral in 0..recipe.minerals.percents.size {
-    if not is_on_recipe(product, recipe, mineral, tolerance) { return false }
+// A share can cross its goal and leave it again, so the latest second that's off is what counts.
+fn extend_lags(
+  edit lags: [Size],
+  second: Size,
+  made: [Mass],
+  recipe: Recipe,
+  tolerance: Tolerance,
+) {
+  claim every mineral, lag in lags {
+    lag
+      == if is_within(made, recipe, mineral, tolerance) { (old lags)[mineral] } else { second + 1 }
   }
 
-  true
+  for mineral, edit lag in lags {
+    if not is_on_recipe(made, recipe, mineral, tolerance) { lag = second + 1 }
+  }
 }
 
-fn is_on_recipe(product: Blend, recipe: Recipe, mineral: Size, tolerance: Tolerance) -> Bool {
-  claim result == has_its_share(product, recipe, mineral, tolerance)
+fn is_on_recipe(made: [Mass], recipe: Recipe, mineral: Size, tolerance: Tolerance) -> Bool {
+  claim result == is_within(made, recipe, mineral, tolerance)
 
-  total = i128(product.total())
+  total = i128(made.sum())
   goal = total * recipe.minerals.percents[mineral].units
-  actual = i128(product.mineral_total(mineral)) * hundred_percent
+  actual = i128(made[mineral]) * hundred_percent
   margin = total * tolerance.units
   total > 0 and goal - margin <= actual <= goal + margin
 }

@@ -37,20 +37,18 @@ test "the tile works' mixed output ends when the model's does" {
   var model = Model.empty(plant)
   for _ in 0..12 * 3600 { model.step(plant, from.recipe, 30.0) }
 
-  var lags = [0, 0, 0]
-  for minute in 1..=12 * 60 {
+  var lags: List<Size> = [0, 0, 0]
+  for second in 1..=12 * 3600 {
     model.product = Model.empty(plant).product
-    for _ in 0..60 { model.step(plant, to.recipe, 20.0) }
+    model.step(plant, to.recipe, 20.0)
     for mineral, goal in [40.0, 45.0, 15.0] {
-      if (model.product_percent(mineral) - goal).abs() > 0.5 { lags[mineral] = minute }
+      if (model.product_percent(mineral) - goal).abs() > 0.5 { lags[mineral] = second }
     }
   }
 
   change = run(plant, from, to, 0.5, 12)
-  expect change.mixed?.minutes == lags.max()
-  for mineral, lag in lags {
-    expect mineral_lag(change.after, to.recipe, mineral, 0.5) == lag
-  }
+  expect change.lags == lags
+  expect change.mixed?.minutes == lags.max()?.ceil_div(60)
 }
 
 test "keeping the recipe leaves nothing mixed" {
@@ -68,22 +66,24 @@ test "there's no time if either recipe runs away, however wide the tolerance" {
   expect run(small_plant(), stage(0, 12), stage(100, 12), 100, 2).mixed is none
 }
 
-// The first mineral's grams in each minute's kilogram, against a recipe of 50% and half a point.
-fn minutes_mixed(grams: [Mass]) -> Size {
-  readings = grams.map(first => {
-    Reading { returned: 0, peak: 0, product: Blend { minerals: [[first], [1000 - first]] } }
-  })
+// The first mineral's grams in each second's kilogram, against a recipe of 50% and half a point.
+fn seconds_mixed(grams: [Mass]) -> Size {
+  var lags: List<Size> = [0, 0]
+  for second, first in grams {
+    extend_lags(edit lags, second, [first, 1000 - first], recipe(soft: 50), 0.5)
+  }
 
-  minutes_until_always(readings, product => is_clean(product, recipe(soft: 50), 0.5))
+  expect lags[0] == lags[1]
+  lags[0]
 }
 
-test minutes_mixed {
+test seconds_mixed {
   [495, 500, 505]      => 0
   [600, 506, 505]      => 2
   [600, 500, 494, 500] => 3
   [500, 500, 400]      => 3
 }
 
-test "a minute with no output isn't clean" {
-  expect not is_clean(Blend { minerals: [[0], [0]] }, recipe(soft: 50), 100)
+test "a second with no output isn't clean" {
+  expect not is_on_recipe([0, 0], recipe(soft: 50), each(0, 1), 100)
 }

@@ -158,6 +158,16 @@ pub fn Circuit.run(
   readings
 }
 
+// Takes one step, and returns how much of each mineral passed the sieve.
+pub fn Circuit.run_one_second(edit self, plant: Plant, feed: Blend) -> List<Mass> {
+  claim (old self).stepped(plant, feed) == self
+  claim result == @made_since(old self)
+
+  before = @stocks.map(stock => stock.product.sum())
+  @step(plant, feed, shares_sent_back(plant))
+  List.filled_by(@stocks.size, mineral => @stocks[mineral].product.sum() - before[mineral])
+}
+
 // The sieve sends back all that's coarser than the cut, and the bypass share of the rest.
 fn shares_sent_back(plant: Plant) -> List<Share> {
   List.filled_by(plant.sieves.class_count(), class => {

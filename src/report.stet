@@ -99,7 +99,7 @@ pub fn of_change(
   }
 
   if change.mixed is some(mixed) {
-    [title, facts(rows), composition(plant, to, tolerance, change, mixed.minutes)].join("\n")
+    [title, facts(rows), composition(plant, to, change, mixed.minutes)].join("\n")
   } else {
     runs_away = change.before.verdict is :runs_away or change.after.verdict is :runs_away
     rows.push(
@@ -123,13 +123,7 @@ fn end_of_stage(plant: Plant, trial: Trial) -> Text {
 }
 
 // Each mineral's share of the product, from the change until the first clean minute.
-fn composition(
-  plant: Plant,
-  to: Stage,
-  tolerance: Tolerance,
-  change: Changeover,
-  mixed_minutes: Size,
-) -> Text {
+fn composition(plant: Plant, to: Stage, change: Changeover, mixed_minutes: Size) -> Text {
   var rows: List<List<Text>> = [mineral_row(plant, "Product, %", at => plant.minerals[at].name)]
   rows.push(share_row(plant, "at the change", change.before.last().product))
   for minutes in doubling_minutes(mixed_minutes + 1) {
@@ -138,9 +132,7 @@ fn composition(
   }
 
   rows.push(mineral_row(plant, "new recipe", at => to.recipe.minerals.percents[at].text()))
-  rows.push(mineral_row(plant, "off it for", at => {
-    duration(changeover.mineral_lag(change.after, to.recipe, at, tolerance) * 60)
-  }))
+  rows.push(mineral_row(plant, "off it for", at => duration(change.lags[at].round_up(60))))
 
   columns(rows)
 }

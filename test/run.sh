@@ -36,7 +36,7 @@ expect_text out 'Recommended    8.62 t/h'
 # Each mineral is back on the recipe at a time of its own, and the last of them ends the mixed output.
 expect_exit 0 "$PROGRAM" "$plant" change wall porcelain --rate 20
 expect_text out 'Mixed output  3 h 20 min, 66.46 t'
-expect_text out 'off it for        3 h 17 min  3 h 20 min  1 h 13 min'
+expect_text out 'off it for        3 h 18 min  3 h 20 min  1 h 14 min'
 
 expect_exit 2 "$PROGRAM" missing batch porcelain
 expect_text err 'no such file or folder'
