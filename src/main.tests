@@ -320,6 +320,13 @@ test "bad input exits with 2, and says what's wrong" with scenarios {
   })
 }
 
+test "a rate of 1.000, which is a thousand in Spanish, isn't run as 1 t/h" with scenarios {
+  with_plant(small_file, () => {
+    result = run_command("plant run even --rate 1.000 --hours 1")
+    expect result.exit_code == 2 and result.stdout == ""
+  })
+}
+
 test "a duplicate sieve is refused, with its line" with scenarios {
   with_plant(small_file.replace("500 125 63", "500 125 125"), () => {
     expect run_command("plant batch even") == refusal("plant:2: sieves_um: 125 is given twice")
