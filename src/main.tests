@@ -1,5 +1,5 @@
 // These tests run the real main on a simulated machine, where "plant" is the samples' small file.
-import server/scenarios { CommandResult, run_command, start_command }
+import server/scenarios { CommandResult, run_command, start_command, write_file }
 import ./samples { small_file, tile_works_file }
 
 fn with_plant(text: Str, scene: fn()) {
@@ -324,6 +324,22 @@ test "a rate of 1.000, which is a thousand in Spanish, isn't run as 1 t/h" with 
   with_plant(small_file, () => {
     result = run_command("plant run even --rate 1.000 --hours 1")
     expect result.exit_code == 2 and result.stdout == ""
+  })
+}
+
+test "every option reads a number just as the file does" with scenarios {
+  number = "{each("2", "2.5", "2.25")}{each("", "0", "1", ".000", ",000")}"
+  with_plant(small_file, () => {
+    write_file("other", small_file.replace("holdup_t = 1", "holdup_t = {number}"))
+    is_refused = run_command("other batch even").exit_code == 2
+    for options in [
+      "run even --rate {number}",
+      "change even even --rate {number}",
+      "change even even --rate 8 --new-rate {number}",
+      "change even even --rate 8 --tolerance {number}",
+    ] {
+      expect (run_command("plant {options} --hours 1").exit_code == 2) == is_refused
+    }
   })
 }
 
