@@ -27,8 +27,8 @@
 - Sieves that aren't listed from coarse to fine are refused and not sorted. Their sizes are whole
   micrometers, and the cut and the target have to be among them.
 - Percentages have to add up to exactly 100. They're never scaled to fit.
-- A number in the file has at most two places, or six for a breakage rate. So a power of `1.200`,
-  which is twelve hundred in Spanish, is refused and not read as 1.2.
+- A number in the file or in an option has at most two places, or six for a breakage rate. So a power
+  of `1.200`, which is twelve hundred in Spanish, is refused and not read as 1.2.
 - The holdup and the feed rate go from 0.01 to 1,000, and a bypass of 100% is refused.
 - A key that's unknown or repeated is refused. Names are matched exactly, including their case.
 - A batch's charge is the holdup. Every other run starts with an empty circuit.

@@ -10,6 +10,7 @@ import ./recommend
 import ./report
 import ./sections { Mistake }
 import ./trial
+import ./units { Hundredths, parse_hundredths }
 
 // Predicts how a mill with a returning sieve grinds a blend of minerals.
 data Options {
@@ -25,16 +26,37 @@ type Command =
   | change(from: Text, to: Text, Switch)  // time the mixed output after a change of recipe
 
 data Feed {
-  rate: FeedRate,  // the fresh feed, in tons an hour
+  rate: RateOption,  // the fresh feed, in tons an hour
 }
 
 data Switch {
-  rate: FeedRate,              // the fresh feed, in tons an hour
-  new_rate: FeedRate?,         // the feed after the change, if it differs
-  tolerance: Tolerance = 0.5,  // percentage points that a mineral may be off its recipe
+  rate: RateOption,                  // the fresh feed, in tons an hour
+  new_rate: RateOption?,             // the feed after the change, if it differs
+  tolerance: ToleranceOption = 0.5,  // percentage points that a mineral may be off its recipe
 }
 
+// A number in an option, which is read as strictly as one in the file.
+type Figure = Decimal(2)
+type RateOption = Figure where 0.01 <= it <= 1000
+type ToleranceOption = Figure where 0.01 <= it <= 100
+
+Figure is Shown {
+  fn text(self) -> Text { @value().text() }
+}
+
+Figure is FromText {
+  misfit = "has to be a number, with up to 2 places after a point"
+  fn read(text: Str) -> Figure? { Figure.units((try parse_hundredths(text)).units) }
+}
+
+fn Figure.value(self) -> Hundredths { Hundredths.units(@units) }
+
 Options is cli.Cli { plant as "PLANT", command as "COMMAND" }
+Feed is cli.Cli { rate as "--rate N" }
+
+Switch is cli.Cli {
+  rate as "--rate N", new_rate as "--new-rate N", tolerance as "--tolerance N"
+}
 
 // `is_found` is false if the report has to say that there's no such time or rate.
 data Answer { report: Text, is_found: Bool }
@@ -48,7 +70,7 @@ fn answer(plant: Plant, command: Command, hours: Hours) -> Answer {
     }
     :run(name, feed) => {
       recipe = find_recipe(plant, name)
-      run = trial.from_empty(plant, recipe, feed.rate, hours)
+      run = trial.from_empty(plant, recipe, feed.rate.value(), hours)
       Answer { report: report.of_run(plant, recipe, run), is_found: true }
     }
     :recommend(name) => {
@@ -58,11 +80,13 @@ fn answer(plant: Plant, command: Command, hours: Hours) -> Answer {
       Answer { report: report.of_advice(plant, recipe, hours, advice), is_found }
     }
     :change(old_name, new_name, switch) => {
-      from = Stage { recipe: find_recipe(plant, old_name), rate: switch.rate }
-      to = Stage { recipe: find_recipe(plant, new_name), rate: switch.new_rate else switch.rate }
-      change = changeover.run(plant, from, to, switch.tolerance, hours)
+      new_rate = switch.new_rate else switch.rate
+      from = Stage { recipe: find_recipe(plant, old_name), rate: switch.rate.value() }
+      to = Stage { recipe: find_recipe(plant, new_name), rate: new_rate.value() }
+      tolerance = switch.tolerance.value()
+      change = changeover.run(plant, from, to, tolerance, hours)
       is_found = change.mixed is not none
-      Answer { report: report.of_change(plant, from, to, switch.tolerance, change), is_found }
+      Answer { report: report.of_change(plant, from, to, tolerance, change), is_found }
     }
   }
 }

@@ -3,7 +3,7 @@ import ./breakage { Breakage, BreakageRate, Split }
 import ./plant { Mineral, Plant, Positive, Recipe, ReturnSeconds, Target, Tons }
 import ./sections { Entry, Mistake, Section }
 import ./sieves { Opening, Sieves }
-import ./units { Hundredths, Millionths, Percent }
+import ./units { Hundredths, Millionths, Percent, parse_hundredths }
 
 const circuit_keys: List<Text> = [
   "sieves_um",
@@ -169,11 +169,9 @@ fn parse_rate(word: Str) -> BreakageRate? { BreakageRate.of(try Millionths.read(
 
 fn parse_opening(word: Str) -> Opening? { Opening.of(try word.to_int()) }
 
-// In Spanish, 1.200 means twelve hundred. So a third place is refused, even if it's a zero.
 fn number_in(entry: Entry, word: Str) -> Hundredths {
-  places = word.cut('.').1?.size else 0
-  if places <= 2 and Hundredths.read(word) is some(number) { return number }
-  fail expected(entry, "a number, with up to 2 places after a point", word)
+  parse_hundredths(word)
+    else fail expected(entry, "a number, with up to 2 places after a point", word)
 }
 
 fn expected(entry: Entry, wanted: Str, found: Str) -> Mistake {

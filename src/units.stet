@@ -13,6 +13,12 @@ pub type Millionths = Decimal(6)
 
 pub fn to_float(number: Hundredths) -> F64 { F64(number.units) / 100.0 }
 
+// In Spanish, 1.200 means twelve hundred. So a third place is refused, even if it's a zero.
+pub fn parse_hundredths(word: Str) -> Hundredths? {
+  places = word.cut('.').1?.size else 0
+  if places <= 2 { Hundredths.read(word) } else { none }
+}
+
 pub type Percent = Hundredths where 0 <= it <= 100
 
 // 100%, in a Percent's units.
