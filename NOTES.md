@@ -10,6 +10,8 @@
 - **What limits the mill?** The spec doesn't say why the load runs away. Here the mill is well mixed,
   holds a fixed mass and overflows the rest, so it can only break so much in an hour. Its power and
   its breakage rates don't depend on the load.
+- **What is a "breakage rate"?** Here it's the usual first-order rate, so 0.8 a minute breaks 55% in a
+  minute. If the technician's figures are the fraction that breaks in a minute, they need converting.
 - **What is "grinding time"?** Both readings are given: how long a closed batch takes to reach the
   target fineness, and how long each mineral spends in the mill when it's fed continuously.
 - **When is output "mixed"?** Here, from the change of feed until every mineral's share of the

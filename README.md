@@ -37,9 +37,10 @@ Copy [examples/tile-works.txt](examples/tile-works.txt), and put in your own fig
 with a point. Every list runs from coarse to fine, and the pan is what passes all the sieves.
 
 - `[circuit]` has the sieve sizes, the mill, the return and the target. The example explains each line.
-- `[mineral NAME]` has `feed_percent`, for each sieve and the pan, and `breakage_per_minute`, the
-  fraction of what's on each sieve that breaks in a minute (0 to 60). For each sieve, `split SIZE`
-  says what percentage of its fragments lands on each finer sieve and in the pan.
+- `[mineral NAME]` has `feed_percent`, for each sieve and the pan, and `breakage_per_minute`, each
+  sieve's first-order rate (0 to 60). A sixtieth of that breaks in each second, so 0.8 breaks 55% in a
+  minute, and not 80%. If you measured that a fraction p breaks in a minute, enter -ln(1 - p). For each
+  sieve, `split SIZE` says what percentage of its fragments lands on each finer sieve and in the pan.
 - `[recipe NAME]` has each mineral's percentage of the feed.
 
 ## The model

@@ -11,6 +11,7 @@ return_capacity_t_per_h = 40          # optional: the most that the return line 
 target_um = 63                        # the product is fine enough when this sieve
 target_residue_percent = 12           # holds back at most this much of it
 
+# Breakage rates are first-order. If a fraction p breaks in a minute, the rate is -ln(1 - p).
 [mineral clay]
 # Staying on         2000  1000   500   250   125    63   pan
 feed_percent        =  10    10    10    10    10    10    40

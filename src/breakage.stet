@@ -3,7 +3,8 @@ import ./units {
   Mass, Millionths, Percent, Share, coarsest, hundred_percent, million_tons, share_is_close,
 }
 
-// The share of a class that breaks in a minute. At 60, all of it breaks in a one-second step.
+// A first-order rate per minute. A sixtieth of it breaks in each step, so at 60 the whole class
+// does.
 pub type BreakageRate = Millionths where 0 <= it <= 60
 
 // A way to divide a mass into parts.
