@@ -317,6 +317,10 @@ test "bad input exits with 2, and says what's wrong" with scenarios {
     expect run_command("plant batch even --hours 1001").exit_code == 2
     expect run_command("plant run even --rate 0")
       == refusal("--rate must be 0.01 to 1000 (see --help)")
+    for tolerance in ["0", "100.01"] {
+      expect run_command("plant change even even --rate 8 --tolerance {tolerance}")
+        == refusal("--tolerance must be 0.01 to 100 (see --help)")
+    }
   })
 }
 

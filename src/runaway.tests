@@ -67,6 +67,9 @@ test "a load is short of its level from 0.1% under it" {
   plant = Plant { ..small_plant(), bypass: 50 }
   expect not is_short_of_level(plant, recipe(soft: 100), 20, ton / 2 * 9991 / 10_000)
   expect is_short_of_level(plant, recipe(soft: 100), 20, ton / 2 * 9989 / 10_000)
+
+  // At the lowest rate, 0.01 t/h is, and the allowance for rounding is still under 0.1% of that.
+  expect is_short_of_level(plant, recipe(soft: 100), 0.01, ton / 12_000 * 998 / 1000)
 }
 
 test "a simulated load that has stopped changing is at its level" (sketch: Sketch) {
