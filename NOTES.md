@@ -14,6 +14,9 @@
   minute. If the technician's figures are the fraction that breaks in a minute, they need converting.
 - **What is "grinding time"?** Both readings are given: how long a closed batch takes to reach the
   target fineness, and how long each mineral spends in the mill when it's fed continuously.
+- **Does each mineral have to settle?** Here "steady" is judged on the whole blend. So in a short run, a
+  mineral that's about 0.01% of the recipe can be given a grinding time that's several times too low.
+  Judging each mineral alone would mend that, but would take longer runs and recommend less.
 - **When is output "mixed"?** Here, from the change of feed until every mineral's share of the
   product stays within a tolerance of the new recipe. The technician can set the tolerance.
 

@@ -29,7 +29,7 @@ Each simulates up to 100 hours, or `--hours N` up to 1,000. `recommend` begins l
     Runaway limit  79.49 t/h
     Returned load  11.61 t/h, 49% of the feed
 
-The exit code is 1 if there's no such time or rate, 2 for a mistake in the input, and 3 if output
+The exit code is 1 if it finds no such time or rate, 2 for a mistake in the input, and 3 if output
 was lost.
 
 ## The plant file
@@ -79,8 +79,8 @@ finer rules.
   so. Its mass is all the product until then. The new recipe starts on the circuit as the old one left it.
 
 **Where the proofs stop:** they go from a plant that has been read to results that haven't yet been
-printed, and are about calls that end without a panic. They say nothing of the time after a run, or of
-what happens between two readings. A recommended rate is proved to pass the checks against the runaway
+printed, and are about calls that end without a panic. They say nothing of the time after a run, and
+whether a run has settled goes by one reading a minute. A recommended rate is proved to pass the checks against the runaway
 limit and the load's level, but those are in floats, and are only tested.
 
 **Only tested:**
@@ -89,7 +89,7 @@ limit and the load's level, but those are in floats, and are only tested.
   plants of one to four minerals and sieves, and with exact solutions.
 - The runaway limit and the load's level, which are compared with worked cases and with steady runs,
   and that a steady load stays within 0.1% long after the run.
-- That the search finds a rate, and that a batch stops at the first second that it could.
+- That the search finds a rate, that no higher one is good, and that a batch stops at the first second that it could.
 - Reading the file and the command line, and every figure as it's printed, including energy.
 
 **Checked at run time:** the range of each input, that a plant's lists have matching sizes, and that no
