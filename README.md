@@ -80,8 +80,8 @@ finer rules.
 
 **Where the proofs stop:** they go from a plant that has been read to results that haven't yet been
 printed, and are about calls that end without a panic. They say nothing of the time after a run, and
-whether a run has settled goes by one reading a minute. A recommended rate is proved to pass the checks against the runaway
-limit and the load's level, but those are in floats, and are only tested.
+whether a run has settled goes by one reading a minute. A recommended rate is proved to pass the
+checks against the runaway limit and the load's level, but those are in floats, and are only tested.
 
 **Only tested:**
 - How much is broken, discharged and sent back in a second, and that each mineral breaks at its own
@@ -89,7 +89,8 @@ limit and the load's level, but those are in floats, and are only tested.
   plants of one to four minerals and sieves, and with exact solutions.
 - The runaway limit and the load's level, which are compared with worked cases and with steady runs,
   and that a steady load stays within 0.1% long after the run.
-- That the search finds a rate, that no higher one is good, and that a batch stops at the first second that it could.
+- That the search finds a rate, that no higher one is good, and that a batch stops at the first
+  second that it could.
 - Reading the file and the command line, and every figure as it's printed, including energy.
 
 **Checked at run time:** the range of each input, that a plant's lists have matching sizes, and that no

@@ -14,6 +14,7 @@ pub fn grind(plant: Plant, recipe: Recipe, hours: Hours) -> Batch {
   var charge = Blend.feed(plant, recipe, plant.holdup_mass()), seconds = 0
   spec start = charge
   while seconds < hours * 3600 and not charge.meets(plant.target) {
+    // Each second keeps every mineral's mass, and makes none of it coarser.
     invariant charge.is_ground_from(start)
 
     for mineral, edit masses in charge.minerals {

@@ -3,8 +3,7 @@ import ./units {
   Mass, Millionths, Percent, Share, coarsest, hundred_percent, million_tons, share_is_close,
 }
 
-// A first-order rate per minute. A sixtieth of it breaks in each step, so at 60 the whole class
-// does.
+// A first-order rate per minute. A sixtieth of it breaks in each step, which at 60 is everything.
 pub type BreakageRate = Millionths where 0 <= it <= 60
 
 // A way to divide a mass into parts.

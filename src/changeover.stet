@@ -122,13 +122,11 @@ fn find_lags(
   var circuit = copy start, lags = List<Size>.filled(to.recipe.minerals.percents.size, 0)
   for second in 0..seconds {
     invariant start.after(plant, feed, second) == circuit
-    invariant lags.size == to.recipe.minerals.percents.size
     invariant every mineral, lag in lags {
       is_lag(lag, start, plant, feed, to.recipe, mineral, tolerance, second)
     }
 
     made = circuit.run_one_second(plant, feed)
-    prove start.made_in(plant, feed, second) == made
     extend_lags(edit lags, second, made, to.recipe, tolerance)
   }
 

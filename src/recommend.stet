@@ -72,6 +72,7 @@ pub fn search(plant: Plant, recipe: Recipe, hours: Hours) -> Advice {
       best.rate < next.rate and next.objection is not none
     }
 
+    // The best so far is always a run that could be recommended as it is.
     invariant if advice.best is some(best) {
       identical(best, trial.from_empty(plant, recipe, best.rate, hours))
         and is_safe(plant, recipe, best)
