@@ -1,24 +1,7 @@
 # Notes
 
 ## Open questions about the spec
-- **What counts as "still growing"?** A load that approaches a level keeps rising by ever smaller
-  amounts, so the rule needs a threshold. Here a load is growing if it ends more than 0.01% (plus a
-  milligram, for rounding) above any reading in the last quarter of the run. A slow climb could hide
-  under that, so it's also growing if it has over 0.1% still to gain before the level that the mass
-  balance gives, even if that would take years. At or over the runaway limit there's no such level.
-  The alternative is to ignore growth beyond some horizon, such as the time between clean-outs.
-- **What limits the mill?** The spec doesn't say why the load runs away. Here the mill is well mixed,
-  holds a fixed mass and overflows the rest, so it can only break so much in an hour. Its power and
-  its breakage rates don't depend on the load.
-- **What is a "breakage rate"?** Here it's the usual first-order rate, so 0.8 a minute breaks 55% in a
-  minute. If the technician's figures are the fraction that breaks in a minute, they need converting.
-- **What is "grinding time"?** Both readings are given: how long a closed batch takes to reach the
-  target fineness, and how long each mineral spends in the mill when it's fed continuously.
-- **Does each mineral have to settle?** Here "steady" is judged on the whole blend. So in a short run, a
-  mineral that's about 0.01% of the recipe can be given a grinding time that's several times too low.
-  Judging each mineral alone would mend that, but would take longer runs and recommend less.
-- **When is output "mixed"?** Here, from the change of feed until every mineral's share of the
-  product stays within a tolerance of the new recipe. The technician can set the tolerance.
+None. The owner has settled the earlier ones as the program answers them, so they're rules below.
 
 ## Rules that must always hold
 1. Material never moves to a coarser size class.
@@ -26,17 +9,29 @@
 3. Sieve sizes are strictly ordered, without duplicates.
 4. A feed rate whose returned load is still growing at the end is never recommended.
 5. Output is never called clean while some of it is still off the new recipe.
-6. A batch is never called done while it's coarser than the target.
+6. A batch is never called done while it's coarser than its recipe's target.
+7. In a plan, nothing that's off its order's recipe or coarser than that recipe's target counts as
+   good, and no order is called filled short of its tons.
+8. Over a whole plan, each mineral's feed equals its good, off-spec and remaining mass.
 
 ## Other rules
+- A load is "still growing" if it ends more than 0.01% (plus a milligram, for rounding) above any
+  reading in the last quarter of the run. It's also growing if it has over 0.1% still to gain before the
+  level that the mass balance gives, even if that would take years.
+- The mill's power and its breakage rates don't depend on the load. Breakage rates are first-order.
+- "Grinding time" is how long a closed batch takes to reach the target, or in a continuous run, how long
+  each mineral spends in the mill.
+- "Steady" is judged on the whole blend, and not on each mineral.
 - Sieves that aren't listed from coarse to fine are refused and not sorted. Their sizes are whole
   micrometers, and the cut and the target have to be among them.
 - Percentages have to add up to exactly 100. They're never scaled to fit.
 - A number in the file or in an option has at most two places, or six for a breakage rate. So a power
   of `1.200`, which is twelve hundred in Spanish, is refused and not read as 1.2.
 - The holdup and the feed rate go from 0.01 to 1,000, and a bypass of 100% is refused.
+- A recipe's `target_um` and `target_residue_percent` each replace the circuit's for that recipe alone,
+  in every command. The circuit still needs both. A mineral with either name is refused.
 - A key that's unknown or repeated is refused. Names are matched exactly, including their case.
-- A batch's charge is the holdup. Every other run starts with an empty circuit.
+- A batch's charge is the holdup. Every other run, and a plan, starts with an empty circuit.
 - A run's figures are those of its last minute. It's "steady" only if the product, as well as the
   returned load, has stayed within 0.01% (plus a milligram) for the last quarter. For the product, the
   differences in every class of every mineral are added up. Until then it has no grinding time.
@@ -46,5 +41,18 @@
 - `recommend` steps down from the runaway limit by 10% at a time, and then narrows to 0.01 t/h. If no
   step is good, it tries the slowest rate that settles. It can still find nothing if the run is so
   short that no step settles, and then suggests a longer one. It adds no safety margin.
-- `change` runs each recipe for `--hours`, and gives a time only if both end steady. Each second's
-  product is judged by the minerals' shares alone, and not by fineness. Times are rounded up to a minute.
+- `change` runs each recipe for `--hours`, and gives a time only if both end steady. Output is mixed until
+  every mineral's share of each second's product stays within the tolerance of the new recipe, whatever
+  its fineness. Times are rounded up to a minute. Before is judged by the old recipe's target, and After
+  by the new one's.
+- An order is `RECIPE = TONS` or `RECIPE = TONS at RATE`, for 0.01 to 1,000,000 t. The whole orders file
+  is checked before anything is run, and one with no orders is refused.
+- An order without a rate gets `recommend`'s, from runs of 100 hours, or of `--hours` if that's more. If
+  there's none, the plan isn't run, even if the time would have been up before that order.
+- `plan` judges each second's product whole, against the order being fed: mixed if any mineral is off the
+  recipe by more than the tolerance, or else coarse if it misses the recipe's target, or else good.
+- An order keeps the whole second that fills it, and the next starts on the circuit as it was left.
+  `--hours` is the time for the whole plan, which goes on through a runaway or an overflow.
+- An order is warned of if its rate runs away, even if it never began, if the return line is over its
+  capacity after any of its seconds, even with a load that it inherited, and if it isn't filled. `plan`
+  exits with 1 on any warning.
