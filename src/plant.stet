@@ -22,7 +22,7 @@ pub data Mineral {
 }
 
 // `minerals` has a part for each of the plant's minerals, even those that the recipe leaves out.
-pub data Recipe { name: Text, minerals: Split }
+pub data Recipe { name: Text, minerals: Split, target: Target }
 
 // The product is fine enough if at most `residue` of it stays on the sieve at this position.
 pub data Target { sieve: Size, residue: Percent }
@@ -40,7 +40,6 @@ pub data Plant {
   return_seconds: ReturnSeconds,
   // The most that the return line can carry, in tons an hour.
   return_capacity: Positive?,
-  target: Target,
   minerals: List<Mineral>,
   recipes: List<Recipe>,
 }

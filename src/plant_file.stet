@@ -31,7 +31,7 @@ pub fn read(text: Str) -> Plant {
   sieves = read_sieves(circuit.get("sieves_um"))
 
   minerals = of_kind(all, "mineral").map(section => read_mineral(section, sieves))
-  recipes = of_kind(all, "recipe").map(section => read_recipe(section, minerals))
+  recipes = of_kind(all, "recipe").map(section => (section, read_shares(section, minerals)))
   Plant {
     sieves,
     holdup: read_holdup(circuit.get("holdup_t")),
@@ -40,12 +40,10 @@ pub fn read(text: Str) -> Plant {
     bypass: if circuit.find("bypass_percent") is some(entry) { read_bypass(entry) } else { 0 },
     return_seconds: read_return_seconds(circuit.get("return_seconds")),
     return_capacity: circuit.find("return_capacity_t_per_h").map(entry => read_positive(entry)),
-    target: Target {
-      sieve: read_sieve_position(circuit.get("target_um"), sieves),
-      residue: read_percent(circuit.get("target_residue_percent")),
-    },
     minerals,
-    recipes,
+    recipes: recipes.map(((section, shares)) => {
+      Recipe { name: section.name, minerals: shares, target: read_target(circuit, sieves) }
+    }),
   }
 }
 
@@ -102,14 +100,20 @@ fn read_mineral(section: Section, sieves: Sieves) -> Mineral {
   Mineral { name: section.name, feed, breakages }
 }
 
-fn read_recipe(section: Section, minerals: [Mineral]) -> Recipe {
+fn read_shares(section: Section, minerals: [Mineral]) -> Split {
   section.allow_only(minerals.map(mineral => mineral.name))
   percents: List<Percent> = minerals.map(mineral => {
     if section.find(mineral.name) is some(entry) { read_percent(entry) } else { 0 }
   })
 
-  split = Split.of(percents) else fail section.mistake(wrong_total(percents))
-  Recipe { name: section.name, minerals: split }
+  Split.of(percents) else fail section.mistake(wrong_total(percents))
+}
+
+fn read_target(circuit: Section, sieves: Sieves) -> Target {
+  Target {
+    sieve: read_sieve_position(circuit.get("target_um"), sieves),
+    residue: read_percent(circuit.get("target_residue_percent")),
+  }
 }
 
 fn read_split(entry: Entry, count: Int, one_for: Str) -> Split {

@@ -1,14 +1,14 @@
 import ./samples { Small, recipe, small_file, small_plant, tile_works_file }
 
 test "a file gives the plant that it describes" {
+  target = Target { sieve: 2, residue: 40 }
   expect read(small_file) == Plant {
     ..small_plant(),
     return_capacity: 50,
-    target: Target { sieve: 2, residue: 40 },
     recipes: [
-      Recipe { ..recipe(soft: 50), name: "even" },
-      Recipe { ..recipe(soft: 100), name: "softest" },
-      Recipe { ..recipe(soft: 0), name: "hardest" },
+      Recipe { ..recipe(soft: 50, target: target), name: "even" },
+      Recipe { ..recipe(soft: 100, target: target), name: "softest" },
+      Recipe { ..recipe(soft: 0, target: target), name: "hardest" },
     ],
   }
 }

@@ -92,7 +92,7 @@ spec fn is_safe(plant: Plant, recipe: Recipe, run: Trial) -> Bool {
     and every reading in run.readings { is_carried(reading.peak, plant) }
     and not runaway.is_over_limit(plant, recipe, run.rate)
     and not runaway.is_short_of_level(plant, recipe, run.rate, run.last().returned)
-    and run.last().product.is_fine_enough(plant.target)
+    and run.last().product.is_fine_enough(recipe.target)
 }
 
 // The runaway limit, rounded up, if a FeedRate can be that high.
@@ -130,7 +130,7 @@ fn Advice.try_rate(
   }
 
   run = trial.from_empty(plant, recipe, rate, hours)
-  attempt = Attempt { rate, last: run.last(), objection: objection_to(plant, run) }
+  attempt = Attempt { rate, last: run.last(), objection: objection_to(plant, recipe, run) }
   if attempt.objection is none { @best = run } else { @refused = attempt }
   attempt
 }
@@ -142,15 +142,15 @@ fn halfway(low: FeedRate, high: FeedRate) -> FeedRate? {
   if high - low > 0.01 { (low + high).div(2, :down) } else { none }
 }
 
-fn objection_to(plant: Plant, run: Trial) -> Objection? {
+fn objection_to(plant: Plant, recipe: Recipe, run: Trial) -> Objection? {
   // Nothing else is held against a rate.
   claim (result is none)
     == (run.verdict is :steady
       and every reading in run.readings { is_carried(reading.peak, plant) }
-      and run.last().product.is_fine_enough(plant.target))
+      and run.last().product.is_fine_enough(recipe.target))
 
   if run.verdict is not :steady { return :unsteady(run.verdict) }
   if run.minutes_to_overflow(plant) is not none { return :overflows }
-  if not run.last().product.meets(plant.target) { return :too_coarse }
+  if not run.last().product.meets(recipe.target) { return :too_coarse }
   none
 }

@@ -2,10 +2,11 @@ import ./circuit { Circuit }
 import ./model { tons }
 import ./plant { Mineral, Target }
 import ./samples { Sketch, mineral, plant_with_grit, recipe, small_plant, split }
+import ./units { Percent }
 
 // The recommended rate, and what's wrong with the next one up.
-fn outcome(plant: Plant, hours: Hours) -> (FeedRate?, Objection?) {
-  advice = search(plant, recipe(soft: 0), hours)
+fn outcome(plant: Plant, hours: Hours, residue: Percent = 100) -> (FeedRate?, Objection?) {
+  advice = search(plant, recipe(soft: 0, target: Target { sieve: 2, residue }), hours)
   if advice.best is some(best) and advice.refused is some(refused) {
     expect refused.rate == best.rate + 0.01
   }
@@ -28,8 +29,7 @@ test "the return line's capacity limits the rate" {
 
 test "the target limits the rate" {
   // At 5 t/h, the residue is 0.6 * 10 / (15 + 10), which is 24%.
-  plant = Plant { ..small_plant(), target: Target { sieve: 2, residue: 24.02 } }
-  expect outcome(plant, 4) == (5, :too_coarse)
+  expect outcome(small_plant(), 4, residue: 24.02) == (5, :too_coarse)
 }
 
 // The slowest run that settles in two hours, of rates that go up by 1% at a time.
@@ -52,12 +52,13 @@ test "no less is recommended than a good rate, however tight the target or the r
   good = slowest_steady_run(small_plant(), blend)
   Reading { product, returned, .. } = good.last()
   residue = rounded_up(100.0 * F64(product.residue(2)) / F64(product.total()))
-  for plant in [
-    Plant { ..small_plant(), target: Target { sieve: 2, residue } },
-    Plant { ..small_plant(), return_capacity: rounded_up(tons(returned) * 3600.0 / 30.0) },
+  return_capacity = rounded_up(tons(returned) * 3600.0 / 30.0)
+  for (plant, wanted) in [
+    (small_plant(), Recipe { ..blend, target: Target { sieve: 2, residue } }),
+    (Plant { ..small_plant(), return_capacity }, blend),
   ] {
-    expect objection_to(plant, good) is none
-    expect (search(plant, blend, 2).best?.rate else 0) >= good.rate
+    expect objection_to(plant, wanted, good) is none
+    expect (search(plant, wanted, 2).best?.rate else 0) >= good.rate
   }
 }
 

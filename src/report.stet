@@ -16,8 +16,11 @@ pub fn of_batch(plant: Plant, recipe: Recipe, batch: Batch) -> Text {
   time = duration(batch.seconds)
   energy = kwh_per_ton(plant, batch.seconds, batch.charge.total())
   outcome = if batch.is_done { time } else { "target not reached in {time}" }
-  summary =
-    facts([["Target", target(plant)], ["Grinding time", outcome], ["Energy", "{energy} kWh/t"]])
+  summary = facts([
+    ["Target", target(plant, recipe)],
+    ["Grinding time", outcome],
+    ["Energy", "{energy} kWh/t"],
+  ])
 
   title = "Batch of {plain(plant.holdup)} t of {recipe.name}\n"
   [title, summary, fineness(plant, recipe, batch.charge)].join("\n")
@@ -29,7 +32,7 @@ pub fn of_run(plant: Plant, recipe: Recipe, trial: Trial) -> Text {
   var parts: List<Text> = [title, facts(end_of_run(plant, recipe, trial))]
   if trial.last().product.total() > 0 { parts.push(fineness(plant, recipe, trial.last().product)) }
   parts.push(mass_balance(plant, recipe, trial))
-  parts.push(history(plant, trial))
+  parts.push(history(plant, recipe, trial))
   parts.join("\n")
 }
 
@@ -45,21 +48,21 @@ pub fn of_advice(plant: Plant, recipe: Recipe, hours: Hours, advice: Advice) -> 
   } else {
     rows.push(["Recommended", "none of the rates tried"])
     rows.push(["Runaway limit", runaway_limit(plant, recipe)])
-    rows.push(["Target", target(plant)])
+    rows.push(["Target", target(plant, recipe)])
     if advice.survey.any(attempt => attempt.needed_more_time()) { rows.push(longer_run_hint) }
   }
 
   title = "Feed rate for {recipe.name}, from runs of {hours} h\n"
-  [title, facts(rows), survey(plant, advice.survey)].join("\n")
+  [title, facts(rows), survey(plant, recipe, advice.survey)].join("\n")
 }
 
-fn survey(plant: Plant, attempts: [Attempt]) -> Text {
+fn survey(plant: Plant, recipe: Recipe, attempts: [Attempt]) -> Text {
   var rows: List<List<Text>> = [["Feed, t/h", "Returned, t/h", "Residue, %", "At the end"]]
   for attempt in attempts {
     rows.push([
       attempt.rate.text(),
       returned_rate(plant, attempt.last).to_fixed(2),
-      residue(attempt.last.product, plant.target.sieve),
+      residue(attempt.last.product, recipe.target.sieve),
       how_it_ended(attempt),
     ])
   }
@@ -87,8 +90,8 @@ pub fn of_change(
   var rows: List<List<Text>> = [
     ["Mixed output", mixed_output(change)],
     ["Tolerance", "±{plain(tolerance)} on each mineral's percentage"],
-    ["Before", end_of_stage(plant, change.before)],
-    ["After", end_of_stage(plant, change.after)],
+    ["Before", end_of_stage(plant, from.recipe, change.before)],
+    ["After", end_of_stage(plant, to.recipe, change.after)],
   ]
   if change.before.minutes_to_overflow(plant) is some(minutes) {
     rows.push(["Return line", "overflows before the change, {duration(minutes * 60)} from empty"])
@@ -116,10 +119,10 @@ fn mixed_output(change: Changeover) -> Text {
   "{duration(mixed.minutes * 60)}, {tons(mixed.mass).to_fixed(2)} t"
 }
 
-fn end_of_stage(plant: Plant, trial: Trial) -> Text {
+fn end_of_stage(plant: Plant, recipe: Recipe, trial: Trial) -> Text {
   if trial.verdict is not :steady { return trial.verdict.words }
   returned = returned_rate(plant, trial.last()).to_fixed(2)
-  "{returned} t/h returned, residue {judged_residue(plant, trial.last().product)}"
+  "{returned} t/h returned, residue {judged_residue(recipe, trial.last().product)}"
 }
 
 // Each mineral's share of the product, from the change until the first clean minute.
@@ -164,16 +167,16 @@ fn end_of_run(plant: Plant, recipe: Recipe, trial: Trial) -> List<List<Text>> {
   if product.total() == 0 { return rows + [["Product", "none"]] }
   rows + [
     ["Product", "{product_rate(trial.last()).to_fixed(2)} t/h"],
-    ["Residue", judged_residue(plant, product)],
-    ["Target", target(plant)],
+    ["Residue", judged_residue(recipe, product)],
+    ["Target", target(plant, recipe)],
     ["Grinding time", time_in_mill(trial, plant.holdup_mass(), product.total())],
     ["Energy", "{kwh_per_ton(plant, 60, product.total())} kWh/t"],
   ]
 }
 
-fn judged_residue(plant: Plant, product: Blend) -> Text {
-  outcome = if product.meets(plant.target) { "meets" } else { "misses" }
-  "{residue(product, plant.target.sieve)}%, which {outcome} the target"
+fn judged_residue(recipe: Recipe, product: Blend) -> Text {
+  outcome = if product.meets(recipe.target) { "meets" } else { "misses" }
+  "{residue(product, recipe.target.sieve)}%, which {outcome} the target"
 }
 
 fn runaway_limit(plant: Plant, recipe: Recipe) -> Text {
@@ -210,7 +213,7 @@ fn mass_balance(plant: Plant, recipe: Recipe, trial: Trial) -> Text {
   columns(rows)
 }
 
-fn history(plant: Plant, trial: Trial) -> Text {
+fn history(plant: Plant, recipe: Recipe, trial: Trial) -> Text {
   var rows: List<List<Text>> = [["After", "Returned, t/h", "Product, t/h", "Residue, %"]]
   for minutes in doubling_minutes(trial.readings.size) {
     reading = trial.readings[minutes - 1]
@@ -218,7 +221,7 @@ fn history(plant: Plant, trial: Trial) -> Text {
       duration(minutes * 60),
       returned_rate(plant, reading).to_fixed(2),
       product_rate(reading).to_fixed(2),
-      residue(reading.product, plant.target.sieve),
+      residue(reading.product, recipe.target.sieve),
     ])
   }
 
@@ -244,8 +247,8 @@ fn returned_rate(plant: Plant, reading: Reading) -> F64 {
 // In tons an hour.
 fn product_rate(reading: Reading) -> F64 { tons(reading.product.total()) * 60.0 }
 
-fn target(plant: Plant) -> Text {
-  "at most {plain(plant.target.residue)}% over {plant.sieves.openings[plant.target.sieve]} µm"
+fn target(plant: Plant, recipe: Recipe) -> Text {
+  "at most {plain(recipe.target.residue)}% over {plant.sieves.openings[recipe.target.sieve]} µm"
 }
 
 // The residue on each sieve, for each mineral of the recipe and for the whole blend.

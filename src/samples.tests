@@ -20,8 +20,9 @@ pub fn mineral(name: Str, rate: BreakageRate) -> Mineral {
   }
 }
 
-pub fn recipe(soft: Percent) -> Recipe {
-  Recipe { name: "test", minerals: split([soft, 100 - soft]) }
+// Unless it's given a target, any product is fine enough.
+pub fn recipe(soft: Percent, target: Target = Target { sieve: 2, residue: 100 }) -> Recipe {
+  Recipe { name: "test", minerals: split([soft, 100 - soft]), target }
 }
 
 // Its one-ton mill can grind 40 tons an hour of the soft mineral, or 10 of the hard one.
@@ -34,7 +35,6 @@ pub fn small_plant() -> Plant {
     bypass: 0,
     return_seconds: 30,
     return_capacity: none,
-    target: Target { sieve: 2, residue: 100 },
     minerals: [mineral("soft", 1), mineral("hard", 0.25)],
     recipes: [],
   }
@@ -95,15 +95,15 @@ fn MineralSketch.mineral(self, sieve_count: Size) -> Mineral {
 pub fn Sketch.plant(self) -> Plant {
   mineral_count = sketch_mineral_counts[@mineral_count]
   sieve_count = sketch_sieve_counts[@sieve_count]
+  target = Target { sieve: sieve_count - 1, residue: 100 }
   Plant {
     ..small_plant(),
     sieves: Sieves(sketch_openings[..sieve_count]) catch _ { panic("they're in order") },
     cut: @cut % sieve_count,
     bypass: sketch_bypasses[@bypass],
     return_seconds: 1 + 20 * @delay,
-    target: Target { sieve: sieve_count - 1, residue: 100 },
     minerals: @minerals[..mineral_count].map(sketch => sketch.mineral(sieve_count)),
-    recipes: [Recipe { name: "any", minerals: by_weight(@recipe[..mineral_count]) }],
+    recipes: [Recipe { name: "any", minerals: by_weight(@recipe[..mineral_count]), target }],
   }
 }
 
