@@ -41,7 +41,8 @@ with a point. Every list runs from coarse to fine, and the pan is what passes al
   sieve's first-order rate (0 to 60). A sixtieth of that breaks in each second, so 0.8 breaks 55% in a
   minute, and not 80%. If you measured that a fraction p breaks in a minute, enter -ln(1 - p). For each
   sieve, `split SIZE` says what percentage of its fragments lands on each finer sieve and in the pan.
-- `[recipe NAME]` has each mineral's percentage of the feed.
+- `[recipe NAME]` has each mineral's percentage of the feed. It may also have its own `target_um`,
+  `target_residue_percent` or both, which replace the circuit's for that recipe in every command.
 
 ## The model
 Each second, fresh feed and returned material enter a well-mixed mill, and whatever is over its holdup

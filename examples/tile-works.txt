@@ -45,6 +45,7 @@ split 250           =                          50    22    28
 split 125           =                                50    50
 split 63            =                                     100
 
+# A recipe may also have its own target_um or target_residue_percent, in place of the circuit's.
 [recipe wall]
 clay = 65
 feldspar = 20

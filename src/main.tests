@@ -1,6 +1,6 @@
 // These tests run the real main on a simulated machine, where "plant" is the samples' small file.
 import server/scenarios { CommandResult, run_command, start_command, write_file }
-import ./samples { small_file, tile_works_file }
+import ./samples { floor_target, small_file, tile_works_file, two_bodies_file }
 
 fn with_plant(text: Str, scene: fn()) {
   scenarios.run(main, autostart: false, files: [("plant", text)], scene)
@@ -301,6 +301,66 @@ test "change reports an overflow that's over within a minute" with scenarios {
   with_plant(plant, () => {
     report = run_command("plant change hardest softest --rate 40 --new-rate 400 --hours 1").stdout
     expect report.contains("Return line   overflows 1 min after the change\n")
+  })
+}
+
+test "batch grinds to the recipe's own residue, on the circuit's sieve" with scenarios {
+  report = """
+    Batch of 2 t of floor tile
+
+    Target         at most 10% over 63 µm
+    Grinding time  21 min 25 s
+    Energy         16.06 kWh/t
+
+    Residue, % over  250 µm  125 µm  63 µm
+    clay               0.00    0.00   0.01
+    sand               0.96    6.87  19.98
+    all together       0.48    3.44  10.00
+
+    """
+  with_plant(two_bodies_file + "target_residue_percent = 10", () => {
+    expect run_command("plant batch 'floor tile'") == CommandResult { stdout: report }
+  })
+}
+
+test "change judges each side by its own recipe's target" with scenarios {
+  report = """
+    Changing from wall at 14 t/h to floor tile at 7 t/h
+
+    Mixed output  1 h 4 min, 7.51 t
+    Tolerance     ±0.5 on each mineral's percentage
+    Before        2.68 t/h returned, residue 17.31%, which meets the target
+    After         1.31 t/h returned, residue 9.78%, which misses the target
+
+    Product, %            clay       sand
+    at the change        80.00      20.00
+    after 15 min         62.49      37.51
+    after 30 min         54.71      45.29
+    after 1 h            50.67      49.33
+    after 1 h 5 min      50.48      49.52
+    new recipe           50.00      50.00
+    off it for       1 h 4 min  1 h 4 min
+
+    """
+  with_plant(two_bodies_file + floor_target, () => {
+    expect run_command("plant change wall 'floor tile' --rate 14 --new-rate 7 --hours 10")
+      == CommandResult { stdout: report }
+  })
+}
+
+test "a recipe's own target gives every answer that it would as the circuit's" with scenarios {
+  command = each(
+    "batch 'floor tile'",
+    "run 'floor tile' --rate 7 --hours 8",
+    "recommend 'floor tile' --hours 8",
+    "recommend 'floor tile' --hours 1",
+    "change 'floor tile' 'floor tile' --rate 7 --hours 8",
+  )
+  with_plant(two_bodies_file + floor_target, () => {
+    write_file("same", two_bodies_file.replace("um = 63", "um = 125").replace("= 26", "= 8.5"))
+    write_file("other", two_bodies_file)
+    result = run_command("plant {command}")
+    expect result == run_command("same {command}") and result != run_command("other {command}")
   })
 }
 

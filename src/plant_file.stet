@@ -19,6 +19,9 @@ const circuit_keys: List<Text> = [
 
 const mineral_keys: List<Text> = ["feed_percent", "breakage_per_minute"]
 
+// A recipe may have these beside its minerals, so no mineral can be named after one.
+const target_keys: List<Text> = ["target_um", "target_residue_percent"]
+
 pub fn read(text: Str) -> Plant {
   all = sections.parse(text)
   if all.first_where(section => not has_known_heading(section)) is some(unknown) {
@@ -42,7 +45,7 @@ pub fn read(text: Str) -> Plant {
     return_capacity: circuit.find("return_capacity_t_per_h").map(entry => read_positive(entry)),
     minerals,
     recipes: recipes.map(((section, shares)) => {
-      Recipe { name: section.name, minerals: shares, target: read_target(circuit, sieves) }
+      Recipe { name: section.name, minerals: shares, target: read_target(section, circuit, sieves) }
     }),
   }
 }
@@ -84,6 +87,10 @@ fn read_sieve_position(entry: Entry, sieves: Sieves) -> Size {
 }
 
 fn read_mineral(section: Section, sieves: Sieves) -> Mineral {
+  if target_keys.has(section.name) {
+    fail section.mistake("needs another name, since recipes use that one for their target")
+  }
+
   split_keys = sieves.openings.map(opening => "split {opening}")
   section.allow_only(mineral_keys + split_keys)
 
@@ -101,7 +108,7 @@ fn read_mineral(section: Section, sieves: Sieves) -> Mineral {
 }
 
 fn read_shares(section: Section, minerals: [Mineral]) -> Split {
-  section.allow_only(minerals.map(mineral => mineral.name))
+  section.allow_only(minerals.map(mineral => mineral.name) + target_keys)
   percents: List<Percent> = minerals.map(mineral => {
     if section.find(mineral.name) is some(entry) { read_percent(entry) } else { 0 }
   })
@@ -109,11 +116,16 @@ fn read_shares(section: Section, minerals: [Mineral]) -> Split {
   Split.of(percents) else fail section.mistake(wrong_total(percents))
 }
 
-fn read_target(circuit: Section, sieves: Sieves) -> Target {
-  Target {
+// The circuit's target is checked even if the recipe replaces all of it.
+fn read_target(recipe: Section, circuit: Section, sieves: Sieves) -> Target {
+  var target = Target {
     sieve: read_sieve_position(circuit.get("target_um"), sieves),
     residue: read_percent(circuit.get("target_residue_percent")),
   }
+
+  if recipe.find("target_um") is some(entry) { target.sieve = read_sieve_position(entry, sieves) }
+  if recipe.find("target_residue_percent") is some(entry) { target.residue = read_percent(entry) }
+  target
 }
 
 fn read_split(entry: Entry, count: Int, one_for: Str) -> Split {

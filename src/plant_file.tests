@@ -50,10 +50,49 @@ test after_replacing {
   "holdup_t = 1", "holdup_t = 1000.01"         => `3: holdup_t: expected 0.01 to 1000, but found "1000.01"`
   "= 1 1 1", "= 1 60.000001 1"                 => `14: breakage_per_minute: expected a rate from 0 to 60, with up to 6 places after a point, but found "60.000001"`
   "= 1 1 1", "= 1 0.0000015 1"                 => `14: breakage_per_minute: expected a rate from 0 to 60, with up to 6 places after a point, but found "0.0000015"`
-  "hard = 50", "Hard = 50"                     => "27: Hard: expected one of soft, hard"
+  "hard = 50", "Hard = 50"                     => "27: Hard: expected one of soft, hard, target_um, target_residue_percent"
   "hard = 50", "hard = 60"                     => "26: [recipe even] adds up to 110.00%, and not 100%"
-  "hard = 50", "sand = 50"                     => "27: sand: expected one of soft, hard"
+  "hard = 50", "sand = 50"                     => "27: sand: expected one of soft, hard, target_um, target_residue_percent"
   "[recipe even]", "[recipe]"                  => "26: [recipe] should be [circuit], [mineral NAME] or [recipe NAME]"
+}
+
+fn with_even(lines: Str) -> Text {
+  small_file.replace("[recipe even]", "[recipe even]\n{lines}")
+}
+
+fn own_target(lines: Str) -> Target {
+  plant = read(with_even(lines))
+  expect plant.recipes[1..] == read(small_file).recipes[1..]
+  plant.recipes[0].target
+}
+
+test "each part of a recipe's own target replaces the circuit's, for that recipe alone" {
+  expect own_target("target_um = 500") == Target { sieve: 0, residue: 40 }
+  expect own_target("target_residue_percent = 0") == Target { sieve: 2, residue: 0 }
+  expect own_target("target_residue_percent = 8.5\ntarget_um = 125")
+    == Target { sieve: 1, residue: 8.5 }
+}
+
+test "a recipe's own target is checked as the circuit's is" {
+  for line in [
+    "target_um = 100",
+    "target_residue_percent = 101",
+    "target_residue_percent = 1.200",
+  ] {
+    in_circuit = after_replacing("{line.cut('=').0}=", "{line} #")
+    expect mistake_in(with_even(line)) == "27:{in_circuit.cut(':').1 else panic("it's refused")}"
+  }
+}
+
+test "the circuit needs a target even if every recipe has its own" {
+  own = with_even("target_um = 125").cut_text("[recipe softest]").0.replace("target_um = 63", "")
+  expect mistake_in(own) == `1: [circuit] needs a line for "target_um"`
+}
+
+test "a mineral can't be named after a part of the target" {
+  name = each("target_um", "target_residue_percent")
+  expect after_replacing("mineral hard", "mineral {name}")
+    == "19: [mineral {name}] needs another name, since recipes use that one for their target"
 }
 
 test "a file needs a section of each kind" {

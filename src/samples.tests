@@ -152,3 +152,43 @@ pub const small_file = """
   [recipe hardest]
   hard = 100
   """
+
+// Two bodies of clay and sand. The file ends in floor tile's section, so lines can be added to
+// that.
+pub const two_bodies_file = """
+  [circuit]
+  sieves_um = 250 125 63
+  holdup_t = 2
+  power_kw = 90
+  cut_um = 250
+  bypass_percent = 5
+  return_seconds = 120
+  return_capacity_t_per_h = 15
+  target_um = 63
+  target_residue_percent = 26
+
+  [mineral clay]
+  feed_percent = 30 20 10 40
+  breakage_per_minute = 0.8 0.6 0.4
+  split 250 = 20 20 60
+  split 125 = 30 70
+  split 63 = 100
+
+  [mineral sand]
+  feed_percent = 70 20 5 5
+  breakage_per_minute = 0.2 0.12 0.08
+  split 250 = 40 25 35
+  split 125 = 45 55
+  split 63 = 100
+
+  [recipe wall]
+  clay = 80
+  sand = 20
+
+  [recipe floor tile]
+  clay = 50
+  sand = 50
+
+  """
+
+pub const floor_target = "target_um = 125\ntarget_residue_percent = 8.5\n"
