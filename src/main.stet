@@ -5,10 +5,9 @@ import system
 import ./batch
 import ./changeover { Stage, Tolerance }
 import ./plant { FeedRate, Hours, Plant, Recipe }
-import ./plant_file
+import ./plant_file { find_recipe }
 import ./recommend
 import ./report
-import ./sections { Mistake }
 import ./trial
 import ./units { Hundredths, parse_hundredths }
 
@@ -89,12 +88,6 @@ fn answer(plant: Plant, command: Command, hours: Hours) -> Answer {
       Answer { report: report.of_change(plant, from, to, tolerance, change), is_found }
     }
   }
-}
-
-fn find_recipe(plant: Plant, name: Str) -> read Recipe {
-  known = plant.recipes.map(recipe => recipe.name).join(", ")
-  plant.recipes.first_where(recipe => recipe.name == name)
-    else fail Mistake { line: none, message: "there's no recipe \"{name}\", only {known}" }
 }
 
 fn complain(exit_code: u8, message: Str) -> u8 {

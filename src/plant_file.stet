@@ -50,6 +50,13 @@ pub fn read(text: Str) -> Plant {
   }
 }
 
+// `line` is where another file asks for it, if one does.
+pub fn find_recipe(plant: Plant, name: Str, line: Int? = none) -> read Recipe {
+  known = plant.recipes.map(recipe => recipe.name).join(", ")
+  plant.recipes.first_where(recipe => recipe.name == name)
+    else fail Mistake { line, message: "there's no recipe \"{name}\", only {known}" }
+}
+
 fn has_known_heading(section: Section) -> Bool {
   if section.name.is_empty() {
     section.kind == "circuit"
@@ -185,11 +192,11 @@ fn parse_rate(word: Str) -> BreakageRate? { BreakageRate.of(try Millionths.read(
 
 fn parse_opening(word: Str) -> Opening? { Opening.of(try word.to_int()) }
 
-fn number_in(entry: Entry, word: Str) -> Hundredths {
+pub fn number_in(entry: Entry, word: Str) -> Hundredths {
   parse_hundredths(word)
     else fail expected(entry, "a number, with up to 2 places after a point", word)
 }
 
-fn expected(entry: Entry, wanted: Str, found: Str) -> Mistake {
+pub fn expected(entry: Entry, wanted: Str, found: Str) -> Mistake {
   entry.mistake("expected {wanted}, but found \"{found}\"")
 }

@@ -8,8 +8,8 @@ pub data Entry { line: Int, key: Text, value: Text }
 // `name` is empty if the heading has only one word.
 pub data Section { line: Int, kind: Text, name: Text, entries: List<Entry> = [] }
 
-pub fn parse(text: Str) -> List<Section> {
-  var sections = List<Section>()
+// Passes on each line that says something, with its number. Its words are one space apart.
+pub fn each_line(text: Str, handle: fn(Int, Str) fails Mistake) {
   for index, raw in text.trim_prefix("\u{feff}").lines() {
     line = index + 1
     content = raw.cut('#').0.words().list().join(" ")
@@ -18,6 +18,13 @@ pub fn parse(text: Str) -> List<Section> {
       fail Mistake { line, message: "there's a control character in this line" }
     }
 
+    handle(line, content)
+  }
+}
+
+pub fn parse(text: Str) -> List<Section> {
+  var sections = List<Section>()
+  each_line(text, (line, content) => {
     if content.strip_prefix("[")?.strip_suffix("]") is some(heading) {
       (kind, name) = heading.trim().cut(' ')
       section = Section { line, kind, name: name else "" }
@@ -32,7 +39,7 @@ pub fn parse(text: Str) -> List<Section> {
       if sections.is_empty() { fail Mistake { line, message: "expected a [heading] first" } }
       sections[sections.size - 1].add(Entry { line, key: key.trim(), value: value.trim() })
     }
-  }
+  })
 
   sections
 }
