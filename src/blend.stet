@@ -117,7 +117,7 @@ pub spec fn Blend.is_fine_enough(self, target: Target) -> Bool {
 pub fn Blend.meets(self, target: Target) -> Bool {
   claim result == @is_fine_enough(target)
 
-  i128(@residue(target.sieve)) * hundred_percent <= i128(@total()) * target.residue.units
+  target.allows(@residue(target.sieve), @total())
 }
 
 // Each mineral has the mass that it has in `start`, and no more of it would stay on any sieve.

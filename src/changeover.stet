@@ -151,7 +151,7 @@ fn extend_lags(
   }
 }
 
-fn is_on_recipe(made: [Mass], recipe: Recipe, mineral: Size, tolerance: Tolerance) -> Bool {
+pub fn is_on_recipe(made: [Mass], recipe: Recipe, mineral: Size, tolerance: Tolerance) -> Bool {
   claim result == is_within(made, recipe, mineral, tolerance)
 
   total = i128(made.sum())

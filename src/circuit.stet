@@ -191,6 +191,11 @@ fn Circuit.step(edit self, plant: Plant, feed: Blend, sent_back: [Share]) {
   for mineral, edit stock in @stocks { stock.grind(plant.minerals[mineral].breakages) }
 }
 
-fn Circuit.returned(self) -> Mass { @stocks.sum(stock => stock.returning.sum()) }
+pub fn Circuit.returned(self) -> Mass { @stocks.sum(stock => stock.returning.sum()) }
+
+// How much of all the product so far would stay on this sieve.
+pub fn Circuit.product_residue(self, sieve: Size) -> Mass {
+  @stocks.sum(stock => stock.product[..=sieve].sum())
+}
 
 fn Circuit.product(self) -> Blend { Blend { minerals: @stocks.map(stock => stock.product) } }

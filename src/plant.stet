@@ -1,7 +1,7 @@
 // What the technician knows about the works: its sieves, its mill, its minerals and its recipes.
 import ./breakage { Breakage, Split }
 import ./sieves { Sieves }
-import ./units { Hundredths, Mass, Percent, ton }
+import ./units { Hundredths, Mass, Percent, hundred_percent, ton }
 
 // The upper limits here keep every total of a run within a Mass.
 pub type Tons = Hundredths where 0.01 <= it <= 1000
@@ -26,6 +26,10 @@ pub data Recipe { name: Text, minerals: Split, target: Target }
 
 // The product is fine enough if at most `residue` of it stays on the sieve at this position.
 pub data Target { sieve: Size, residue: Percent }
+
+pub fn Target.allows(self, residue: Mass, total: Mass) -> Bool {
+  i128(residue) * hundred_percent <= i128(total) * @residue.units
+}
 
 pub data Plant {
   sieves: Sieves,

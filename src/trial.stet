@@ -156,6 +156,11 @@ pub spec fn is_carried(load: Int, plant: Plant) -> Bool {
   load * 3600 < (capacity.units * ton / 100 + 1) * plant.return_seconds
 }
 
+pub fn overflows(load: Mass, plant: Plant) -> Bool {
+  capacity = plant.return_capacity else return false
+  i128(load) * 3600 / plant.return_seconds > i128(capacity.units) * (ton / 100)
+}
+
 // The return line can carry its load after every step of a run from `start`.
 pub spec fn never_overflows(start: Circuit, plant: Plant, feed: Blend, seconds: Int) -> Bool {
   every second in 0..seconds {
@@ -172,10 +177,6 @@ pub fn Trial.minutes_to_overflow(self, plant: Plant) -> Size? {
       and every earlier in 0..minutes - 1 { is_carried(@readings[earlier].peak, plant) }
   }
 
-  capacity = try plant.return_capacity
-  minute = try @readings.find_where(reading => {
-    i128(reading.peak) * 3600 / plant.return_seconds > i128(capacity.units) * (ton / 100)
-  })
-
+  minute = try @readings.find_where(reading => overflows(reading.peak, plant))
   minute + 1
 }
