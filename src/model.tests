@@ -75,3 +75,69 @@ pub fn Model.grind(edit self, plant: Plant) {
     }
   }
 }
+
+pub fn Model.held(self, mineral: Size) -> F64 { total(@mill[mineral]) + total(@returning[mineral]) }
+
+// In tons, by mineral.
+pub data ModelOrder {
+  good: List<F64>,
+  mixed: List<F64>,
+  coarse: List<F64>,
+  // All the good product but the last second's.
+  earlier_good: F64 = 0.0,
+  // The product of the seconds that were so close to a limit that rounding decides their grade.
+  tied: F64 = 0.0,
+  overflow_second: Int? = none,
+}
+
+pub fn ModelOrder.all_good(self) -> F64 { total(@good) }
+
+// Twenty micrograms. The real circuit rounds each class of each second's product to one.
+const tie = 2e-11
+
+// Some seconds of one order. It leaves just the last one's product in the model.
+pub fn Model.grade(
+  edit self,
+  plant: Plant,
+  recipe: Recipe,
+  rate: F64,
+  tolerance: F64,
+  seconds: Int,
+) -> ModelOrder {
+  nothing = List.filled(plant.minerals.size, 0.0)
+  var order = ModelOrder { good: nothing, mixed: nothing, coarse: nothing }
+  for second in 1..=seconds {
+    @product = Model.empty(plant).product
+    @step(plant, recipe, rate)
+    order.earlier_good = order.all_good()
+
+    // How many tons the worst mineral, and the residue, are over their limits.
+    made = total(@product.join([]))
+    var off = -made, residue = -made * fraction(recipe.target.residue)
+    for m, percent in recipe.minerals.percents {
+      off = max(
+        off,
+        (total(@product[m]) - made * fraction(percent)).abs() - made * tolerance / 100.0,
+      )
+      residue += total(@product[m][..=recipe.target.sieve])
+    }
+
+    if off.abs() < tie or residue.abs() < tie { order.tied += made }
+    edit pile = if off > 0.0 {
+      order.mixed
+    } else if residue > 0.0 {
+      order.coarse
+    } else {
+      order.good
+    }
+
+    for m, masses in @product { pile[m] += total(masses) }
+
+    if plant.return_capacity is some(capacity)
+        and @load() * 3600.0 / F64(plant.return_seconds) > F64(capacity.units) / 100.0 {
+      order.overflow_second = order.overflow_second else second
+    }
+  }
+
+  order
+}
