@@ -4,17 +4,20 @@ import io
 import system
 import ./batch
 import ./changeover { Stage, Tolerance }
+import ./orders_file
+import ./plan
 import ./plant { FeedRate, Hours, Plant, Recipe }
 import ./plant_file { find_recipe }
 import ./recommend
 import ./report
+import ./sections { Mistake }
 import ./trial
 import ./units { Hundredths, parse_hundredths }
 
 // Predicts how a mill with a returning sieve grinds a blend of minerals.
 data Options {
   plant: cli.File,
-  hours: Hours = 100,  // how long to simulate
+  hours: Hours = 100,  // how long to simulate, or the time available for a plan
   command: Command,
 }
 
@@ -23,6 +26,7 @@ type Command =
   | run(recipe: Text, Feed)  // feed the circuit at one rate, starting empty
   | recommend(recipe: Text)  // find the highest feed rate that settles and meets the target
   | change(from: Text, to: Text, Switch)  // time the mixed output after a change of recipe
+  | plan(orders: cli.File, Grading)  // run a file of orders back to back
 
 data Feed {
   rate: RateOption,  // the fresh feed, in tons an hour
@@ -31,6 +35,10 @@ data Feed {
 data Switch {
   rate: RateOption,                  // the fresh feed, in tons an hour
   new_rate: RateOption?,             // the feed after the change, if it differs
+  tolerance: ToleranceOption = 0.5,  // percentage points that a mineral may be off its recipe
+}
+
+data Grading {
   tolerance: ToleranceOption = 0.5,  // percentage points that a mineral may be off its recipe
 }
 
@@ -52,12 +60,14 @@ fn Figure.value(self) -> Hundredths { Hundredths.units(@units) }
 
 Options is cli.Cli { plant as "PLANT", command as "COMMAND" }
 Feed is cli.Cli { rate as "--rate N" }
+Grading is cli.Cli { tolerance as "--tolerance N" }
 
 Switch is cli.Cli {
   rate as "--rate N", new_rate as "--new-rate N", tolerance as "--tolerance N"
 }
 
-// `is_found` is false if the report has to say that there's no such time or rate.
+// `is_found` is false if the report has to say that there's no such time or rate, or if it warns
+// that a plan won't work.
 data Answer { report: Text, is_found: Bool }
 
 fn answer(plant: Plant, command: Command, hours: Hours) -> Answer {
@@ -87,6 +97,16 @@ fn answer(plant: Plant, command: Command, hours: Hours) -> Answer {
       is_found = change.mixed is not none
       Answer { report: report.of_change(plant, from, to, tolerance, change), is_found }
     }
+    :plan(file, grading) => {
+      requests = orders_file.read(io.read_text(file.path()), plant)
+      orders = plan.with_rates(plant, requests, hours) catch no_rate {
+        return Answer { report: report.of_no_rate(no_rate), is_found: false }
+      }
+
+      planned = plan.run(plant, orders, grading.tolerance.value(), hours)
+      is_found = planned.outcomes.all(outcome => outcome.warnings(plant).is_empty())
+      Answer { report: report.of_plan(plant, planned), is_found }
+    }
   }
 }
 
@@ -94,12 +114,21 @@ fn complain(exit_code: u8, message: Str) -> u8 {
   io.report(exit_code, "grind: {system.unquoted_line(message)}")
 }
 
+fn refuse(file: cli.File, mistake: Mistake) -> u8 {
+  line = if mistake.line is some(number) { ":{number}" } else { "" }
+  complain(2, "{file.text()}{line}: {mistake.message}")
+}
+
 fn main() -> u8 {
   options = cli.read<Options>("grind") catch e { return cli.report(e) }
   text = io.read_text(options.plant.path()) catch e { return complain(2, e.unquoted()) }
-  result = answer(plant_file.read(text), options.command, options.hours) catch mistake {
-    line = if mistake.line is some(number) { ":{number}" } else { "" }
-    return complain(2, "{options.plant.text()}{line}: {mistake.message}")
+  plant = plant_file.read(text) catch mistake { return refuse(options.plant, mistake) }
+  result = answer(plant, options.command, options.hours) catch e {
+    return match e {
+      Mistake(mistake) if options.command is :plan(orders, _) => refuse(orders, mistake)
+      Mistake(mistake) => refuse(options.plant, mistake)
+      io.Error(error) => complain(2, error.unquoted())
+    }
   }
 
   io.with_stdout(add => add(result.report)) catch e { return complain(3, "output was lost: {e}") }

@@ -364,6 +364,151 @@ test "a recipe's own target gives every answer that it would as the circuit's" w
   })
 }
 
+fn expect_plan(plant: Str, orders: Str, options: Str, result: CommandResult) {
+  with_plant(plant, () => {
+    write_file("orders", orders)
+    expect run_command("plant plan orders {options}") == result
+  })
+}
+
+test "plan gives each order's time, product and energy, and each mineral's balance" with scenarios {
+  report = """
+    Order         Feed, t/h             Time  Good, t  Mixed, t  Coarse, t  kWh/good t
+    1 wall            13.70   2 h 3 min 46 s    20.00      6.17       0.00        9.28
+    2 floor tile       7.10  2 h 31 min 56 s    10.50      7.52       0.00       21.70
+    3 wall            13.70      55 min 32 s     5.00      7.64       0.00       16.66
+    total                 -  5 h 31 min 14 s    35.50     21.33       0.00       13.99
+
+    Mineral  Fed, t  Good, t  Off spec, t  In circuit, t
+    clay     41.742   25.262       14.956          1.523
+    sand     17.177   10.240        6.375          0.563
+
+    """
+  orders = "# Monday\nwall = 20 at 13.7\n\nfloor tile = 10.5 at 7.1  # rush\nwall = 5 at 13.7\n"
+  expect_plan(two_bodies_file, orders, "", CommandResult { stdout: report })
+}
+
+test "plan fills in recommended rates, and judges each order by its own target" with scenarios {
+  set_time_limit(120s)
+  report = """
+    Order         Feed, t/h             Time  Good, t  Mixed, t  Coarse, t  kWh/good t
+    1 wall            28.54  1 h 22 min 50 s    30.00      7.04       0.00        4.14
+    2 floor tile       5.84  2 h 36 min 47 s    10.00      3.53       2.06       23.52
+    3 floor tile       3.00      39 min 35 s     2.00      0.00       0.00       29.69
+    total                 -  4 h 39 min 12 s    42.00     10.57       2.06        9.97
+
+    Mineral  Fed, t  Good, t  Off spec, t  In circuit, t
+    clay     40.141   30.081        9.113          0.946
+    sand     16.500   11.920        3.516          1.065
+
+    """
+  orders = "wall = 30\nfloor tile = 10\nfloor tile = 2 at 3\n"
+  expect_plan(two_bodies_file + floor_target, orders, "--hours 12 --tolerance 2", CommandResult {
+    stdout: report,
+  })
+}
+
+test "plan goes on through a runaway until the time is up, and then warns" with scenarios {
+  report = """
+    Order         Feed, t/h             Time  Good, t  Mixed, t  Coarse, t  kWh/good t
+    1 wall            11.00    1 h 7 min 3 s     5.00      5.23       0.00       20.11
+    2 floor tile      65.30  1 h 52 min 57 s     0.00    109.55       0.00           -
+    3 wall            11.00            0 min     0.00      0.00       0.00           -
+    total                 -              3 h     5.00    114.78       0.00       53.98
+
+    Mineral  Fed, t  Good, t  Off spec, t  In circuit, t
+    clay     71.298    4.010       65.395          1.892
+    sand     63.922    0.991       49.384         13.547
+
+    Order 2: runs away
+    Order 2: return line overflows after 3 min
+    Order 2: not filled
+    Order 3: not filled
+
+    """
+  orders = "wall = 5 at 11\nfloor tile = 10 at 65.3\nwall = 1 at 11\n"
+  expect_plan(two_bodies_file, orders, "--hours 3", CommandResult { exit_code: 1, stdout: report })
+}
+
+test "plan can fill an order from what the last one left, if the tolerance allows" with scenarios {
+  report = """
+    Order         Feed, t/h             Time  Good, t  Mixed, t  Coarse, t  kWh/good t
+    1 floor tile       3.00         1 h 13 s     1.00      0.00       0.00       90.30
+    2 wall            11.00              4 s     0.01      0.00       0.00        8.80
+    3 wall            11.00       22 min 5 s     4.00      0.00       0.00        8.28
+    total                 -  1 h 22 min 22 s     5.01      0.00       0.00       24.64
+
+    Mineral  Fed, t  Good, t  Off spec, t  In circuit, t
+    clay      4.754    3.270        0.000          1.484
+    sand      2.318    1.744        0.000          0.574
+
+    """
+  orders = "floor tile = 1 at 3\nwall = 0.01 at 11\nwall = 4 at 11\n"
+  expect_plan(two_bodies_file + floor_target, orders, "--tolerance 100", CommandResult {
+    stdout: report,
+  })
+}
+
+test "plan names only the first order that no rate can be recommended for" with scenarios {
+  expect_plan(
+    two_bodies_file.replace("0.2 0.12 0.08", "0 0.12 0.08") + floor_target,
+    "wall = 5 at 10\nfloor tile = 5\nwall = 5\n",
+    "",
+    CommandResult { exit_code: 1, stdout: "No rate can be recommended for floor tile\n" },
+  )
+}
+
+test "plan lists unused minerals, and warns of a runaway that never began" with scenarios {
+  report = """
+    Order      Feed, t/h   Time  Good, t  Mixed, t  Coarse, t  kWh/good t
+    1 softest       0.50    1 h     0.00      0.00       0.00           -
+    2 hardest      10.00  0 min     0.00      0.00       0.00           -
+    total              -    1 h     0.00      0.00       0.00           -
+
+    Mineral  Fed, t  Good, t  Off spec, t  In circuit, t
+    soft      0.500    0.000        0.000          0.500
+    hard      0.000    0.000        0.000          0.000
+
+    Order 1: not filled
+    Order 2: runs away
+    Order 2: not filled
+
+    """
+  orders = "softest = 1 at 0.5\nhardest = 1 at 10"
+  expect_plan(small_file, orders, "--hours 1", CommandResult { exit_code: 1, stdout: report })
+}
+
+test "plan exits with 1 for a warning, even if every order is filled" with scenarios {
+  with_plant(small_file, () => {
+    write_file("orders", "softest = 1 at 10\nsoftest = 0.01 at 40")
+    result = run_command("plant plan orders")
+    expect result.exit_code == 1 and result.stdout.ends_with("\n\nOrder 2: runs away\n")
+  })
+}
+
+test "plan names the file that's at fault, before it looks for any rate" with scenarios {
+  (orders, message) = each(
+    (
+      "wall = 5 at 10\n\nwall = 1.200 at 10\n",
+      `orders:3: wall: expected a number, with up to 2 places after a point, but found "1.200"`,
+    ),
+    ("wall = 5\nroof = 5", `orders:2: there's no recipe "roof", only wall, floor tile`),
+    ("# nothing yet", "orders: there are no orders"),
+  )
+  expect_plan(two_bodies_file.replace("0.2 0.12 0.08", "0 0.12 0.08"), orders, "", refusal(message))
+}
+
+test "plan refuses a missing orders file, a bad plant and a bad tolerance" with scenarios {
+  with_plant(small_file, () => {
+    expect run_command("plant plan absent") == refusal("absent: no such file or folder")
+    write_file("orders", "even = 1 at 8")
+    write_file("other", small_file.replace("500 125 63", "500 125 125"))
+    expect run_command("other plan orders") == refusal("other:2: sieves_um: 125 is given twice")
+    expect run_command("plant plan orders --tolerance 0")
+      == refusal("--tolerance must be 0.01 to 100 (see --help)")
+  })
+}
+
 test "bad input exits with 2, and says what's wrong" with scenarios {
   with_plant(small_file, () => {
     expect run_command("absent batch even") == refusal("absent: no such file or folder")
@@ -395,12 +540,14 @@ test "every option reads a number just as the file does" with scenarios {
   number = "{each("2", "2.5", "2.25")}{each("", "0", "1", ".000", ",000")}"
   with_plant(small_file, () => {
     write_file("other", small_file.replace("holdup_t = 1", "holdup_t = {number}"))
+    write_file("orders", "even = 0.01 at 8")
     is_refused = run_command("other batch even").exit_code == 2
     for options in [
       "run even --rate {number}",
       "change even even --rate {number}",
       "change even even --rate 8 --new-rate {number}",
       "change even even --rate 8 --tolerance {number}",
+      "plan orders --tolerance {number}",
     ] {
       expect (run_command("plant {options} --hours 1").exit_code == 2) == is_refused
     }
