@@ -2,7 +2,8 @@
 
 Steps clay, feldspar, sand or any other minerals through their size classes, in a mill with a
 returning sieve. It predicts grinding time, product fineness, energy per ton, the feed rate at which
-the returned load runs away, and how long a recipe change leaves mixed output.
+the returned load runs away, how long a recipe change leaves mixed output, and the hours and waste of
+a week's orders.
 
 ## Running it
 Build it with `stet release -o out/grind`. Then:
@@ -11,6 +12,7 @@ Build it with `stet release -o out/grind`. Then:
     out/grind examples/tile-works.txt run porcelain --rate 20
     out/grind examples/tile-works.txt recommend porcelain
     out/grind examples/tile-works.txt change wall porcelain --rate 20
+    out/grind examples/tile-works.txt plan examples/week.txt --hours 168
 
 | Command | What it tells you |
 |-|-|
@@ -18,6 +20,7 @@ Build it with `stet release -o out/grind`. Then:
 | `run` | What a feed rate in t/h leads to: returned load, fineness, energy, time in the mill, mass balance |
 | `recommend` | The highest rate it finds that settles, meets the target and doesn't overflow the return line |
 | `change` | The time and the tons of mixed output after a switch. It also takes `--new-rate` and `--tolerance` |
+| `plan` | The time, the good product and the waste of orders that are run back to back. It also takes `--tolerance` |
 
 Each simulates up to 100 hours, or `--hours N` up to 1,000. `recommend` begins like this:
 
@@ -29,8 +32,43 @@ Each simulates up to 100 hours, or `--hours N` up to 1,000. `recommend` begins l
     Runaway limit  79.49 t/h
     Returned load  11.61 t/h, 49% of the feed
 
-The exit code is 1 if it finds no such time or rate, 2 for a mistake in the input, and 3 if output
-was lost.
+A trace mineral's grinding time needs a long run. "Steady" is judged on the whole blend, so in a short
+run, a mineral that's about 0.01% of the recipe can be given a time that's several times too low.
+
+The exit code is 1 if it finds no such time or rate, or a plan has a warning, 2 for a mistake in the
+input, and 3 if output was lost.
+
+## Planning orders
+An orders file has one order on each line, as `RECIPE = TONS` or `RECIPE = TONS at RATE`. Comments and
+numbers are as in the plant file. These are the orders in [examples/week.txt](examples/week.txt):
+
+    wall = 1800
+    porcelain = 900
+    wall = 1200 at 40
+    porcelain = 600 at 22  # a little slower, so that none of it is too coarse
+
+With `--hours 168`, which is the time available for all of them, the plan is:
+
+    Order        Feed, t/h              Time  Good, t  Mixed, t  Coarse, t  kWh/good t
+    1 wall           42.62  45 h 35 min 38 s  1800.01    120.70       0.00       15.20
+    2 porcelain      23.49  45 h 36 min 46 s   900.01     83.92      89.06       30.41
+    3 wall           40.00  32 h 39 min 44 s  1200.01    105.30       0.00       16.33
+    4 porcelain      22.00  30 h 49 min 54 s   600.01     79.60       0.00       30.83
+    total                -  154 h 42 min 2 s  4500.03    389.52      89.06       20.63
+
+    Mineral     Fed, t   Good, t  Off spec, t  In circuit, t
+    clay      2812.202  2550.285      255.880          6.036
+    feldspar  1437.323  1275.004      152.296         10.023
+    sand       749.916   674.737       70.404          4.775
+
+An order without a rate gets the one that `recommend` gives, from runs of 100 hours, or of `--hours` if
+that's more. If there's none, that's all that `plan` says. The circuit starts empty, and each order
+takes it over as the last one left it.
+
+Each second's product is *mixed* if any mineral is off the order's recipe by more than the tolerance
+(0.5 percentage points, or `--tolerance N`). Otherwise it's *coarse* if it misses the recipe's target,
+and otherwise *good*. An order ends with the second that brings its good product to its tons. Warnings
+follow the tables if an order's rate runs away, the return line overflows, or it isn't filled in time.
 
 ## The plant file
 Copy [examples/tile-works.txt](examples/tile-works.txt), and put in your own figures. Write decimals

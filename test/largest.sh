@@ -58,3 +58,12 @@ expect 0 'load still growing' slow run chalk --rate 0.01 --hours 1000
 expect 1 'target not reached in 1000 h' huge batch flint --hours 1000
 expect 1 'never breaks' huge recommend flint --hours 1000
 expect 0 'Recommended' huge recommend chalk --hours 1000
+
+# The largest order, at the highest rate for the longest time, and then a great many small ones.
+echo 'flint = 1000000 at 1000' > orders
+expect 1 'flint    1000000.000    0.000        0.000    1000000.000' huge plan orders --hours 1000
+plant 1000 1 | sed 's/bypass_percent = 99.99/bypass_percent = 0/' > open
+echo 'chalk = 1000000 at 1000' > orders
+expect 1 '1000 h  999000.00' open plan orders --hours 1000
+yes 'chalk = 0.01' | head -n 100000 > orders
+expect 0 '100000 chalk' open plan orders

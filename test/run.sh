@@ -38,6 +38,32 @@ expect_exit 0 "$PROGRAM" "$plant" change wall porcelain --rate 20
 expect_text out 'Mixed output  3 h 20 min, 66.46 t'
 expect_text out 'off it for        3 h 18 min  3 h 20 min  1 h 14 min'
 
+# Only the time that it has to settle in limits this plant's rate, so that shows how long the runs were.
+cat > sand <<END
+[circuit]
+sieves_um = 63
+holdup_t = 10
+power_kw = 100
+cut_um = 63
+return_seconds = 300
+target_um = 63
+target_residue_percent = 0
+[mineral sand]
+feed_percent = 100 0
+breakage_per_minute = 0.1
+split 63 = 100
+[recipe sand]
+sand = 100
+END
+echo 'sand = 1' > orders
+for case in '4 100 54.15' '101 101 54.18'; do
+  set -- $case
+  expect_exit 0 "$PROGRAM" sand recommend sand --hours "$2"
+  expect_text out "Recommended    $3 t/h"
+  expect_exit 0 "$PROGRAM" sand plan orders --hours "$1"
+  expect_text out "1 sand      $3 "
+done
+
 expect_exit 2 "$PROGRAM" missing batch porcelain
 expect_text err 'no such file or folder'
 
