@@ -111,26 +111,37 @@ finer rules.
 - **A recommended rate** was itself simulated from empty, for the whole time, and settled in that way. What
   was on its way back had stopped growing: it ended at most 0.01% and a milligram above what it was after
   any minute of the last quarter. The return line could carry it after every second, and the last
-  minute's product meets the target. Any "next rate up" is 0.01 t/h higher.
-- **A batch** is called done exactly when its residue on the target's sieve is within the target.
+  minute's product meets the recipe's target. Any "next rate up" is 0.01 t/h higher.
+- **A batch** is called done exactly when its residue on the target's sieve is within its recipe's target.
 - **Mixed output.** From its reported end to the end of the run, every mineral's share of each second's
   product is within the tolerance of the new recipe, and in some second of the minute before, that wasn't
   so. Its mass is all the product until then. The new recipe starts on the circuit as the old one left it.
+- **A plan's good product** is that of just the seconds in which every mineral was within the tolerance of
+  the order's recipe, and the residue within that recipe's target. Mixed and coarse are as exact. The
+  orders run in turn from empty, each on the circuit as the last one left it.
+- **An order** gets a "not filled" warning exactly when its good product is short of its tons, and that only
+  happens once the time is up. No plan takes more than its time. An order gets an overflow warning
+  exactly when the line is over its capacity after one of its seconds, with the minute of the first.
+- **A plan's balance.** Each mineral's feed is that of the orders, at their rates and for their times. It
+  equals the orders' good and off-spec product plus what's given as left in the circuit, to the microgram.
 
-**Where the proofs stop:** they go from a plant that has been read to results that haven't yet been
-printed, and are about calls that end without a panic. They say nothing of the time after a run, and
-whether a run has settled goes by one reading a minute. A recommended rate is proved to pass the
-checks against the runaway limit and the load's level, but those are in floats, and are only tested.
+**Where the proofs stop:** they go from a plant and orders that have been read, and given their rates, to
+results that haven't yet been printed, and are about calls that end without a panic. They say nothing of
+the time after a run, and whether a run has settled goes by one reading a minute. A recommended rate is
+proved to pass the checks against the runaway limit and the load's level, and an order's runaway warning
+to follow the first of them. But those checks are in floats, and are only tested.
 
 **Only tested:**
 - How much is broken, discharged and sent back in a second, and that each mineral breaks at its own
-  rates. Runs and batches are compared with a separate model in floats, on the example and on generated
-  plants of one to four minerals and sieves, and with exact solutions.
+  rates. Runs, batches and plans are compared with a separate model in floats, on the example and on
+  generated plants of one to four minerals and sieves, and with exact solutions.
 - The runaway limit and the load's level, which are compared with worked cases and with steady runs,
   and that a steady load stays within 0.1% long after the run.
 - That the search finds a rate, that no higher one is good, and that a batch stops at the first
   second that it could.
-- Reading the file and the command line, and every figure as it's printed, including energy.
+- That an order stops at the first second that fills it, and that one without a rate gets `recommend`'s.
+- Reading the files and the command line, including which target each recipe gets, and every figure as
+  it's printed, including energy and a plan's totals.
 
 **Checked at run time:** the range of each input, that a plant's lists have matching sizes, and that no
 mass overflows or goes below zero.

@@ -24,7 +24,7 @@ pub data Changeover {
 
 // There is some product, and this mineral's percentage of it is within the tolerance of the
 // recipe's.
-spec fn is_within(made: [Int], recipe: Recipe, mineral: Int, tolerance: Tolerance) -> Bool {
+pub spec fn is_within(made: [Int], recipe: Recipe, mineral: Int, tolerance: Tolerance) -> Bool {
   made.sum() > 0
     and made.get(mineral) is some(mass)
     and recipe.minerals.percents.get(mineral) is some(percent)

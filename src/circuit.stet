@@ -2,7 +2,7 @@
 import ./blend { Blend }
 import ./plant { FeedRate, Plant, Recipe, mass_per_second }
 import ./stock { Stock }
-import ./units { Mass, Share }
+import ./units { Mass, Share, coarsest }
 
 // A Stock for each of the plant's minerals.
 pub type Circuit { pub readonly stocks: List<Stock> }
@@ -70,8 +70,13 @@ pub spec fn Circuit.made_since(self, earlier: Circuit) -> [Int] {
   range_list(0, @stocks.size).map(mineral => @made_of(mineral) - earlier.made_of(mineral))
 }
 
-spec fn Circuit.made_of(self, mineral: Int) -> Int {
+pub spec fn Circuit.made_of(self, mineral: Int) -> Int {
   if 0 <= mineral < @stocks.size { @stocks[mineral].product.sum() } else { 0 }
+}
+
+// All the product so far that's on this sieve, or on a coarser one.
+pub spec fn Circuit.made_over(self, sieve: Int) -> Int {
+  @stocks.sum(stock => coarsest(stock.product, sieve + 1))
 }
 
 // It has the load at the end, and all the product that was made since the start.
@@ -191,10 +196,16 @@ fn Circuit.step(edit self, plant: Plant, feed: Blend, sent_back: [Share]) {
   for mineral, edit stock in @stocks { stock.grind(plant.minerals[mineral].breakages) }
 }
 
-pub fn Circuit.returned(self) -> Mass { @stocks.sum(stock => stock.returning.sum()) }
+pub fn Circuit.returned(self) -> Mass {
+  claim result == @load()
+
+  @stocks.sum(stock => stock.returning.sum())
+}
 
 // How much of all the product so far would stay on this sieve.
 pub fn Circuit.product_residue(self, sieve: Size) -> Mass {
+  claim result == @made_over(sieve)
+
   @stocks.sum(stock => stock.product[..=sieve].sum())
 }
 

@@ -1,9 +1,10 @@
 // Orders run back to back on one circuit, and where each mineral's feed ends up.
+import ./blend { Blend }
 import ./changeover { Tolerance }
 import ./circuit { Circuit }
 import ./order { Order, Outcome, fill }
 import ./orders_file { Request }
-import ./plant { FeedRate, Hours, Plant }
+import ./plant { FeedRate, Hours, Plant, mass_per_second }
 import ./recommend
 import ./units { Mass }
 
@@ -35,9 +36,71 @@ pub fn with_rates(plant: Plant, requests: [Request], hours: Hours) -> List<Order
   })
 }
 
+// One second of an order's feed. It's none if that can't be worked out.
+fn feed_for(plant: Plant, order: Order) -> Blend? {
+  Blend.feed(plant, order.recipe, mass_per_second(order.rate))
+}
+
+// The circuit after each of these orders has been fed for its time, starting from `start`.
+spec fn left_by(start: Circuit, plant: Plant, outcomes: [Outcome]) -> Circuit? {
+  last = outcomes.last() else return start
+  earlier = try left_by(start, plant, outcomes[..outcomes.size - 1])
+  earlier.after(plant, try feed_for(plant, last.order), last.seconds)
+}
+
+// Each order's figures are true of the circuit as the earlier ones left it.
+spec fn ran_in_turn(
+  start: Circuit,
+  plant: Plant,
+  outcomes: [Outcome],
+  tolerance: Tolerance,
+) -> Bool {
+  every at, outcome in outcomes {
+    left_by(start, plant, outcomes[..at]) is some(circuit)
+      and feed_for(plant, outcome.order) is some(feed)
+      and outcome.is_graded_from(circuit, plant, feed, tolerance)
+      and outcome.has_first_overflow(circuit, plant, feed)
+  }
+}
+
+// How much of one mineral an order was fed, at its rate and for its time.
+spec fn fed_during(plant: Plant, outcome: Outcome, mineral: Int) -> Int {
+  outcome.seconds * (feed_for(plant, outcome.order)?.minerals.get(mineral)?.sum() else 0)
+}
+
 pub fn run(plant: Plant, orders: [Order], tolerance: Tolerance, hours: Hours) -> Plan {
+  claim result.outcomes.size == orders.size
+  claim every at, outcome in result.outcomes { outcome.order == orders[at] }
+  claim ran_in_turn(Circuit.empty(plant), plant, result.outcomes, tolerance)
+
+  // It keeps to the time available, and uses all of it before it leaves an order short.
+  spec seconds = result.outcomes.sum(outcome => outcome.seconds)
+  claim seconds <= hours * 3600
+  claim seconds == hours * 3600 or every outcome in result.outcomes { outcome.has_its_tons() }
+
+  // Each mineral's feed is all accounted for, and its figures are the orders' own.
+  claim result.balances.size == plant.minerals.size
+  claim every mineral, balance in result.balances {
+    balance.fed == balance.good + balance.off_spec + balance.in_circuit
+      and balance.fed == result.outcomes.sum(outcome => fed_during(plant, outcome, mineral))
+      and balance.has_product_of(result.outcomes, mineral)
+  }
+
   var circuit = Circuit.empty(plant), outcomes = List<Outcome>(), seconds_left = hours * 3600
-  for order in orders {
+  spec start = circuit
+  for at, order in orders {
+    invariant outcomes.size == at and circuit.stocks.size == plant.minerals.size
+    invariant every done, outcome in outcomes { outcome.order == orders[done] }
+    invariant left_by(start, plant, outcomes) == circuit
+    invariant ran_in_turn(start, plant, outcomes, tolerance)
+    invariant 0 <= seconds_left == hours * 3600 - outcomes.sum(outcome => outcome.seconds)
+    invariant seconds_left == 0 or every outcome in outcomes { outcome.has_its_tons() }
+    invariant every mineral in 0..circuit.stocks.size {
+      circuit.made_of(mineral) == outcomes.sum(outcome => outcome.made_of(mineral))
+        and circuit.stocks[mineral].mass()
+          == outcomes.sum(outcome => fed_during(plant, outcome, mineral))
+    }
+
     outcome = fill(edit circuit, plant, order, tolerance, seconds_left)
     seconds_left -= outcome.seconds
     outcomes.push(outcome)
@@ -47,7 +110,16 @@ pub fn run(plant: Plant, orders: [Order], tolerance: Tolerance, hours: Hours) ->
   Plan { outcomes, balances }
 }
 
+spec fn Balance.has_product_of(self, outcomes: [Outcome], mineral: Int) -> Bool {
+  @good == outcomes.sum(outcome => outcome.good.get(mineral) else 0)
+    and @good + @off_spec == outcomes.sum(outcome => outcome.made_of(mineral))
+}
+
 fn balance(circuit: Circuit, outcomes: [Outcome], mineral: Size) -> Balance {
+  claim result.has_product_of(outcomes, mineral)
+  claim result.fed == circuit.stocks[mineral].mass()
+  claim result.fed == circuit.made_of(mineral) + result.in_circuit
+
   stock = circuit.stocks[mineral]
   Balance {
     fed: stock.fed.sum(),

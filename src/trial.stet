@@ -157,6 +157,8 @@ pub spec fn is_carried(load: Int, plant: Plant) -> Bool {
 }
 
 pub fn overflows(load: Mass, plant: Plant) -> Bool {
+  claim result == not is_carried(load, plant)
+
   capacity = plant.return_capacity else return false
   i128(load) * 3600 / plant.return_seconds > i128(capacity.units) * (ton / 100)
 }
