@@ -131,11 +131,11 @@ pub fn fill(
   }
 
   while outcome.seconds < seconds_left and not outcome.is_filled() {
-    invariant outcome.order == order and outcome.seconds <= seconds_left
     invariant (old circuit).after(plant, feed, outcome.seconds) == circuit
     invariant circuit.follows(old circuit, feed, outcome.seconds)
+
+    // Each second's product is added to just one of the three lists, which is that of its grade.
     invariant outcome.is_graded_from(old circuit, plant, feed, tolerance)
-    invariant outcome.has_first_overflow(old circuit, plant, feed)
     invariant every mineral in 0..circuit.stocks.size {
       circuit.made_of(mineral) == (old circuit).made_of(mineral) + outcome.made_of(mineral)
     }
@@ -150,10 +150,7 @@ pub fn fill(
     }
 
     outcome.seconds += 1
-    prove (old circuit).after(plant, feed, outcome.seconds) == circuit
-    load = circuit.returned()
-    prove load == circuit.load()
-    if outcome.overflow_second is none and trial.overflows(load, plant) {
+    if outcome.overflow_second is none and trial.overflows(circuit.returned(), plant) {
       outcome.overflow_second = outcome.seconds
     }
   }

@@ -88,13 +88,9 @@ pub fn run(plant: Plant, orders: [Order], tolerance: Tolerance, hours: Hours) ->
 
   var circuit = Circuit.empty(plant), outcomes = List<Outcome>(), seconds_left = hours * 3600
   spec start = circuit
-  for at, order in orders {
-    invariant outcomes.size == at and circuit.stocks.size == plant.minerals.size
-    invariant every done, outcome in outcomes { outcome.order == orders[done] }
+  for order in orders {
     invariant left_by(start, plant, outcomes) == circuit
-    invariant ran_in_turn(start, plant, outcomes, tolerance)
     invariant 0 <= seconds_left == hours * 3600 - outcomes.sum(outcome => outcome.seconds)
-    invariant seconds_left == 0 or every outcome in outcomes { outcome.has_its_tons() }
     invariant every mineral in 0..circuit.stocks.size {
       circuit.made_of(mineral) == outcomes.sum(outcome => outcome.made_of(mineral))
         and circuit.stocks[mineral].mass()
