@@ -1,7 +1,11 @@
 # Notes
 
 ## Open questions about the spec
-None. The owner has settled the earlier ones as the program answers them, so they're rules below.
+- What if a margin lowers the rate to one that doesn't settle in the time? A slower feed takes longer to
+  settle, so its load can still be growing at the end, though the highest rate's isn't. The ticket would
+  recommend it, and rule 4 forbids that. For now there's no rate to recommend, and more `--hours` is the
+  cure. The same goes for a run that's "not yet settled", since a recommended rate has always had to be
+  steady. The example's porcelain meets that with `--hours 12 --margin 50`, and not with 24 hours.
 
 ## Rules that must always hold
 1. Material never moves to a coarser size class.
@@ -13,6 +17,8 @@ None. The owner has settled the earlier ones as the program answers them, so the
 7. In a plan, nothing that's off its order's recipe or coarser than that recipe's target counts as
    good, and no order is called filled short of its tons.
 8. Over a whole plan, each mineral's feed equals its good, off-spec and remaining mass.
+9. A rate that's recommended with a margin is at least that far under the highest one.
+10. An order with its own rate runs at exactly that rate, whatever the margin.
 
 ## Other rules
 - A load is "still growing" if it ends more than 0.01% (plus a milligram, for rounding) above any
@@ -40,15 +46,20 @@ None. The owner has settled the earlier ones as the program answers them, so the
 - `run` exits with 0 even for a runaway, since that's its answer.
 - `recommend` steps down from the runaway limit by 10% at a time, and then narrows to 0.01 t/h. If no
   step is good, it tries the slowest rate that settles. It can still find nothing if the run is so
-  short that no step settles, and then suggests a longer one. It adds no safety margin.
+  short that no step settles, and then suggests a longer one.
+- `--margin N`, from 0 to 50, takes N percent off the highest rate, and rounds down to 0.01 t/h. It's 0
+  unless it's given. If that leaves less than 0.01 t/h, the report is the usual one for no rate.
+- The lowered rate gets a run of its own, which has to be steady, on target and within the return line's
+  capacity. If it isn't, nothing is recommended, no other rate is tried, and the "Margin" row says why.
 - `change` runs each recipe for `--hours`, and gives a time only if both end steady. Output is mixed until
   every mineral's share of each second's product stays within the tolerance of the new recipe, whatever
   its fineness. Times are rounded up to a minute. Before is judged by the old recipe's target, and After
   by the new one's.
 - An order is `RECIPE = TONS` or `RECIPE = TONS at RATE`, for 0.01 to 1,000,000 t. The whole orders file
   is checked before anything is run, and one with no orders is refused.
-- An order without a rate gets `recommend`'s, from runs of 100 hours, or of `--hours` if that's more. If
-  there's none, the plan isn't run, even if the time would have been up before that order.
+- An order without a rate gets `recommend`'s with the same margin, from runs of 100 hours, or of
+  `--hours` if that's more. If there's none, the plan isn't run, even if the time would have been up
+  before that order.
 - `plan` judges each second's product whole, against the order being fed: mixed if any mineral is off the
   recipe by more than the tolerance, or else coarse if it misses the recipe's target, or else good.
 - An order keeps the whole second that fills it, and the next starts on the circuit as it was left.
