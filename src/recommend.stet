@@ -1,10 +1,13 @@
-// The search for the highest feed rate that the circuit can keep up.
+// The search for the highest feed rate that the circuit can keep up, and the margin under it.
 import ./blend { Blend }
 import ./circuit { Circuit, Reading }
 import ./plant { FeedRate, Hours, Plant, Recipe, mass_per_second }
 import ./runaway
 import ./trial { Trial, Verdict, has_settled, has_stopped_growing, is_carried }
-import ./units { Hundredths }
+import ./units { Hundredths, hundred_percent }
+
+// How far to stay under the highest rate, as a percentage of it.
+pub type Margin = Hundredths where 0 <= it <= 50
 
 pub type Objection = unsteady(Verdict) | overflows | too_coarse
 
@@ -20,9 +23,30 @@ fn Attempt.was_too_fast(self) -> Bool { @objection is some(:overflows | :too_coa
 pub data Advice {
   // The rates that were tried in wide steps, from the highest down.
   survey: List<Attempt> = [],
-  // The lowest rate that was refused above the best one.
+  // The lowest rate that was refused above the best one. After a cutback, it can only be the
+  // lowered rate.
   refused: Attempt? = none,
   best: Trial? = none,
+  cutback: Cutback? = none,
+}
+
+// A margin, and the rate that it was taken off.
+pub data Cutback { margin: Margin, highest: FeedRate }
+
+// A slower feed takes longer to settle, so the lowered rate has to pass a run of its own.
+pub fn advise(plant: Plant, recipe: Recipe, hours: Hours, margin: Margin) -> Advice {
+  found = search(plant, recipe, hours)
+  if margin == 0 { return found }
+  highest = found.best?.rate else return found
+
+  var advice = Advice { survey: found.survey, cutback: Cutback { margin, highest } }
+  if lowered(highest, margin) is some(rate) { _ = advice.try_rate(plant, recipe, rate, hours) }
+  advice
+}
+
+// Rounds down, and is none if that leaves nothing.
+fn lowered(rate: FeedRate, margin: Margin) -> FeedRate? {
+  FeedRate.of(Hundredths.units(rate.units * (hundred_percent - margin.units) / hundred_percent))
 }
 
 // Rates that are too low are refused as well, as they don't settle in time. So this steps down from

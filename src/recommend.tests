@@ -82,12 +82,51 @@ test "a feed that can't run away is tried from the highest rate there is" {
   expect outcome(Plant { ..small_plant(), minerals: [flour, flour] }, 1) == (1000, none)
 }
 
-test "a recommended rate can be kept up for much longer than it was tried" (sketch: Sketch) {
+test "a recommended rate can be kept up for much longer than it was tried" (
+  sketch: Sketch,
+  margin: Margin,
+) {
   set_time_limit(120s)
   plant = sketch.plant()
-  if search(plant, plant.recipes[0], 1).best is some(best) {
+  if advise(plant, plant.recipes[0], 1, each(0, margin)).best is some(best) {
     var circuit = Circuit.empty(plant)
     later = circuit.run(plant, plant.recipes[0], best.rate, 300)[299].returned
     expect later <= best.last().returned + best.last().returned / 1000 + 1000
   }
+}
+
+test "a margin is taken off exactly, and the rate is rounded down" {
+  expect lowered(23.49, 2) == 23.02
+  expect lowered(28.54, 2) == 27.96
+  expect lowered(1000, 0.01) == 999.9
+  expect lowered(1, 0.01) == 0.99
+  expect lowered(0.02, 50) == 0.01
+  expect lowered(0.01, 0.01) is none
+}
+
+test "a margin gives a run at the lowered rate, and leaves the survey as it was" {
+  plant = Plant { ..small_plant(), return_capacity: 5.04 }
+  advice = advise(plant, recipe(soft: 0), 4, 10)
+  expect advice.best?.rate == 4.5 and advice.refused is none
+  expect advice.cutback == Cutback { margin: 10, highest: 5.01 }
+  expect advice.survey == search(plant, recipe(soft: 0), 4).survey
+}
+
+// The highest rate settles in two hours, and half of it takes three.
+fn expect_half_needs_longer(
+  return_capacity: FeedRate,
+  soft: Percent,
+  half: FeedRate,
+  verdict: Verdict,
+) {
+  plant = Plant { ..small_plant(), return_capacity }
+  short = advise(plant, recipe(soft), 2, 50)
+  expect short.best?.rate is none and short.cutback is not none
+  expect short.refused?.rate == half and short.refused?.objection == :unsteady(verdict)
+  expect advise(plant, recipe(soft), 3, 50).best?.rate == half
+}
+
+test "a lowered rate isn't recommended until the run is long enough for it to settle too" {
+  expect_half_needs_longer(return_capacity: 0.2, soft: 0, half: 0.65, verdict: :growing)
+  expect_half_needs_longer(return_capacity: 5.04, soft: 50, half: 3.4, verdict: :settling)
 }
