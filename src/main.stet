@@ -22,14 +22,19 @@ data Options {
 }
 
 type Command =
-  | batch(recipe: Text)  // time one closed batch to the target fineness
+  | batch(recipe: Text)      // time one closed batch to the target fineness
   | run(recipe: Text, Feed)  // feed the circuit at one rate, starting empty
-  | recommend(recipe: Text)  // find the highest feed rate that settles and meets the target
+  // find the highest feed rate that settles and meets the target
+  | recommend(recipe: Text, Caution)
   | change(from: Text, to: Text, Switch)  // time the mixed output after a change of recipe
-  | plan(orders: cli.File, Grading)  // run a file of orders back to back
+  | plan(orders: cli.File, Grading)       // run a file of orders back to back
 
 data Feed {
   rate: RateOption,  // the fresh feed, in tons an hour
+}
+
+data Caution {
+  margin: MarginOption = 0,  // the percentage to stay under the highest rate
 }
 
 data Switch {
@@ -46,6 +51,7 @@ data Grading {
 type Figure = Decimal(2)
 type RateOption = Figure where 0.01 <= it <= 1000
 type ToleranceOption = Figure where 0.01 <= it <= 100
+type MarginOption = Figure where 0 <= it <= 50
 
 Figure is Shown {
   fn text(self) -> Text { @value().text() }
@@ -60,6 +66,7 @@ fn Figure.value(self) -> Hundredths { Hundredths.units(@units) }
 
 Options is cli.Cli { plant as "PLANT", command as "COMMAND" }
 Feed is cli.Cli { rate as "--rate N" }
+Caution is cli.Cli { margin as "--margin N" }
 Grading is cli.Cli { tolerance as "--tolerance N" }
 
 Switch is cli.Cli {
@@ -82,9 +89,9 @@ fn answer(plant: Plant, command: Command, hours: Hours) -> Answer {
       run = trial.from_empty(plant, recipe, feed.rate.value(), hours)
       Answer { report: report.of_run(plant, recipe, run), is_found: true }
     }
-    :recommend(name) => {
+    :recommend(name, caution) => {
       recipe = find_recipe(plant, name)
-      advice = recommend.search(plant, recipe, hours)
+      advice = recommend.advise(plant, recipe, hours, caution.margin.value())
       is_found = advice.best is not none
       Answer { report: report.of_advice(plant, recipe, hours, advice), is_found }
     }

@@ -7,7 +7,7 @@ import ./circuit { Reading }
 import ./order { Outcome, Warning }
 import ./plan { NoRate, Plan }
 import ./plant { Hours, Plant, Recipe }
-import ./recommend { Advice, Attempt }
+import ./recommend { Advice, Attempt, Cutback }
 import ./runaway
 import ./trial { Trial }
 import ./units { Hundredths, Mass, to_float, ton }
@@ -42,6 +42,7 @@ pub fn of_advice(plant: Plant, recipe: Recipe, hours: Hours, advice: Advice) -> 
   var rows = List<List<Text>>()
   if advice.best is some(best) {
     rows.push(["Recommended", "{best.rate} t/h"])
+    if advice.cutback is some(cutback) { rows.push(["Margin", margin(cutback)]) }
     if advice.refused is some(next) {
       rows.push(["Next rate up", "{next.rate} t/h: {how_it_ended(next)}"])
     }
@@ -49,14 +50,22 @@ pub fn of_advice(plant: Plant, recipe: Recipe, hours: Hours, advice: Advice) -> 
     rows.append(end_of_run(plant, recipe, best))
   } else {
     rows.push(["Recommended", "none of the rates tried"])
+    var needed_more_time = advice.survey.any(attempt => attempt.needed_more_time())
+    if advice.cutback is some(cutback) and advice.refused is some(lowered) {
+      rows.push(["Margin", "{margin(cutback)} is {lowered.rate} t/h: {how_it_ended(lowered)}"])
+      if lowered.needed_more_time() { needed_more_time = true }
+    }
+
     rows.push(["Runaway limit", runaway_limit(plant, recipe)])
     rows.push(["Target", target(plant, recipe)])
-    if advice.survey.any(attempt => attempt.needed_more_time()) { rows.push(longer_run_hint) }
+    if needed_more_time { rows.push(longer_run_hint) }
   }
 
   title = "Feed rate for {recipe.name}, from runs of {hours} h\n"
   [title, facts(rows), survey(plant, recipe, advice.survey)].join("\n")
 }
+
+fn margin(cutback: Cutback) -> Text { "{plain(cutback.margin)}% under {cutback.highest} t/h" }
 
 fn survey(plant: Plant, recipe: Recipe, attempts: [Attempt]) -> Text {
   var rows: List<List<Text>> = [["Feed, t/h", "Returned, t/h", "Residue, %", "At the end"]]

@@ -153,6 +153,10 @@ pub const small_file = """
   hard = 100
   """
 
+// Its highest rate for the hardest recipe is 0.01 t/h, which leaves a residue of 4.14%.
+pub const trickle_file =
+  small_file.replace("holdup_t = 1", "holdup_t = 0.01").replace("percent = 40", "percent = 8")
+
 // Two bodies of clay and sand. The file ends in floor tile's section, so lines can be added to
 // that.
 pub const two_bodies_file = """
