@@ -27,7 +27,7 @@ type Command =
   // find the highest feed rate that settles and meets the target
   | recommend(recipe: Text, Caution)
   | change(from: Text, to: Text, Switch)  // time the mixed output after a change of recipe
-  | plan(orders: cli.File, Grading)       // run a file of orders back to back
+  | plan(orders: cli.File, Planning)      // run a file of orders back to back
 
 data Feed {
   rate: RateOption,  // the fresh feed, in tons an hour
@@ -43,8 +43,9 @@ data Switch {
   tolerance: ToleranceOption = 0.5,  // percentage points that a mineral may be off its recipe
 }
 
-data Grading {
+data Planning {
   tolerance: ToleranceOption = 0.5,  // percentage points that a mineral may be off its recipe
+  margin: MarginOption = 0,          // as for recommend, in each order that has no rate
 }
 
 // A number in an option, which is read as strictly as one in the file.
@@ -67,7 +68,7 @@ fn Figure.value(self) -> Hundredths { Hundredths.units(@units) }
 Options is cli.Cli { plant as "PLANT", command as "COMMAND" }
 Feed is cli.Cli { rate as "--rate N" }
 Caution is cli.Cli { margin as "--margin N" }
-Grading is cli.Cli { tolerance as "--tolerance N" }
+Planning is cli.Cli { tolerance as "--tolerance N", margin as "--margin N" }
 
 Switch is cli.Cli {
   rate as "--rate N", new_rate as "--new-rate N", tolerance as "--tolerance N"
@@ -104,13 +105,13 @@ fn answer(plant: Plant, command: Command, hours: Hours) -> Answer {
       is_found = change.mixed is not none
       Answer { report: report.of_change(plant, from, to, tolerance, change), is_found }
     }
-    :plan(file, grading) => {
+    :plan(file, planning) => {
       requests = orders_file.read(io.read_text(file.path()), plant)
-      orders = plan.with_rates(plant, requests, hours) catch no_rate {
+      orders = plan.with_rates(plant, requests, hours, planning.margin.value()) catch no_rate {
         return Answer { report: report.of_no_rate(no_rate), is_found: false }
       }
 
-      planned = plan.run(plant, orders, grading.tolerance.value(), hours)
+      planned = plan.run(plant, orders, planning.tolerance.value(), hours)
       is_found = planned.outcomes.all(outcome => outcome.warnings(plant).is_empty())
       Answer { report: report.of_plan(plant, planned), is_found }
     }

@@ -444,7 +444,7 @@ test "recommend says why it refuses a lowered rate, and suggests a longer run" w
 }
 
 test "a margin has to be a number from 0 to 50" with scenarios {
-  command = "plant recommend wall"
+  command = each("plant recommend wall", "plant plan orders")
   with_plant(two_bodies_file, () => {
     for margin in ["50.01", "-0.01"] {
       expect run_command("{command} --margin {margin}")
@@ -645,6 +645,40 @@ test "plan fills in recommended rates, and judges each order by its own target" 
   })
 }
 
+test "plan takes a margin off the recommended rates, and not off an order's own" with scenarios {
+  set_time_limit(120s)
+  report = """
+    Order         Feed, t/h             Time  Good, t  Mixed, t  Coarse, t  kWh/good t
+    1 wall            27.68  1 h 38 min 21 s    30.01     13.03       0.00        4.92
+    2 floor tile      10.76  1 h 28 min 16 s    10.00      6.07       0.00       13.24
+    3 wall            13.70      59 min 28 s     5.00      8.59       0.00       17.84
+    total                 -    4 h 6 min 5 s    45.01     27.68       0.00        8.20
+
+    Mineral  Fed, t  Good, t  Off spec, t  In circuit, t
+    clay     55.075   33.028       20.524          1.523
+    sand     19.705   11.981        7.161          0.563
+
+    """
+  orders = "wall = 30\nfloor tile = 10\nwall = 5 at 13.7\n"
+  expect_plan(two_bodies_file, orders, "--hours 12 --margin 3", CommandResult { stdout: report })
+}
+
+test "plan has no rate if the margin leaves nothing, or one that doesn't settle" with scenarios {
+  set_time_limit(120s)
+
+  // Only the target limits this mill, to about 15 t/h. Half of that takes 133 hours to fill it.
+  slow_to_fill = small_file
+    .replace("holdup_t = 1", "holdup_t = 1000")
+    .replace("100 0 0 0", "0 0 100 0")
+    .replace("percent = 40", "percent = 0.1")
+  with_plant(each(trickle_file, slow_to_fill), () => {
+    write_file("orders", "hardest = 0.01")
+    expect run_command("plant plan orders").exit_code == 0
+    expect run_command("plant plan orders --margin 50")
+      == CommandResult { exit_code: 1, stdout: "No rate can be recommended for hardest\n" }
+  })
+}
+
 test "plan goes on through a runaway until the time is up, and then warns" with scenarios {
   report = """
     Order         Feed, t/h             Time  Good, t  Mixed, t  Coarse, t  kWh/good t
@@ -786,6 +820,7 @@ test "every option reads a number just as the file does" with scenarios {
       "change even even --rate 8 --new-rate {number}",
       "change even even --rate 8 --tolerance {number}",
       "plan orders --tolerance {number}",
+      "plan orders --margin {number}",
     ] {
       expect (run_command("plant {options} --hours 1").exit_code == 2) == is_refused
     }

@@ -5,7 +5,7 @@ import ./circuit { Circuit }
 import ./order { Order, Outcome, fill }
 import ./orders_file { Request }
 import ./plant { FeedRate, Hours, Plant, mass_per_second }
-import ./recommend
+import ./recommend { Margin }
 import ./units { Mass }
 
 // A short plan still needs rates that can be kept up.
@@ -21,13 +21,13 @@ pub data Plan { outcomes: List<Outcome>, balances: List<Balance> }
 
 // Gives a recommended rate to each order that has none. A search takes seconds, so each recipe gets
 // only one.
-pub fn with_rates(plant: Plant, requests: [Request], hours: Hours) -> List<Order> {
+pub fn with_rates(plant: Plant, requests: [Request], hours: Hours, margin: Margin) -> List<Order> {
   var recommended = Map<Text, FeedRate>()
   requests.map(request => {
     Request { recipe, tons, rate } = request
     if rate is some(given) { return Order { recipe, tons, rate: given } }
     if not recommended.has(recipe.name) {
-      best = recommend.search(plant, recipe, max(hours, least_hours_to_recommend)).best
+      best = recommend.advise(plant, recipe, max(hours, least_hours_to_recommend), margin).best
         else fail NoRate { recipe: recipe.name }
       recommended[recipe.name] = best.rate
     }

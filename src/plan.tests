@@ -74,9 +74,18 @@ test "the tile works' plan matches the model, at the recommended rates" {
   expect_like_model(plant, [wall, porcelain, wall], 0.5, 24)
 }
 
-fn rates_for(plant: Plant, requests: [(Recipe, FeedRate?)], hours: Hours) -> List<FeedRate> {
-  with_rates(plant, requests.map(((recipe, rate)) => Request { recipe, tons: 1, rate }), hours)
-    .map(order => order.rate)
+fn rates_for(
+  plant: Plant,
+  requests: [(Recipe, FeedRate?)],
+  hours: Hours,
+  margin: Margin,
+) -> List<FeedRate> {
+  with_rates(
+    plant,
+    requests.map(((recipe, rate)) => Request { recipe, tons: 1, rate }),
+    hours,
+    margin,
+  ).map(order => order.rate)
 }
 
 test "an order keeps its own rate, which isn't lent to the recipe's other orders" {
@@ -86,6 +95,13 @@ test "an order keeps its own rate, which isn't lent to the recipe's other orders
   plant = Plant { ..small_plant(), return_capacity: 5.04 }
   hard = Recipe { ..recipe(soft: 0), name: "hard" }
   soft = Recipe { ..recipe(soft: 100), name: "soft" }
-  expect rates_for(plant, [(hard, 900), (hard, none), (soft, none), (hard, 1), (hard, none)], 1)
-    == [900, 5.01, 11.90, 1, 5.01]
+  requests: [(Recipe, FeedRate?); 5] = [
+    (hard, 900),
+    (hard, none),
+    (soft, none),
+    (hard, 1),
+    (hard, none),
+  ]
+  expect rates_for(plant, requests, 1, margin: 0) == [900, 5.01, 11.90, 1, 5.01]
+  expect rates_for(plant, requests, 1, margin: 10) == [900, 4.50, 10.71, 1, 4.50]
 }

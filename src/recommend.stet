@@ -51,7 +51,7 @@ fn lowered(rate: FeedRate, margin: Margin) -> FeedRate? {
 
 // Rates that are too low are refused as well, as they don't settle in time. So this steps down from
 // the runaway limit until a rate is accepted, and only then narrows the gap by halves.
-pub fn search(plant: Plant, recipe: Recipe, hours: Hours) -> Advice {
+fn search(plant: Plant, recipe: Recipe, hours: Hours) -> Advice {
   // What's recommended is a full run from empty at that very rate, and nothing between two runs.
   claim if result.best is some(best) {
     identical(best, trial.from_empty(plant, recipe, best.rate, hours))
