@@ -4,7 +4,7 @@ import ./changeover { Tolerance }
 import ./circuit { Circuit }
 import ./order { Order, Outcome, fill }
 import ./orders_file { Request }
-import ./plant { FeedRate, Hours, Plant, mass_per_second }
+import ./plant { FeedRate, Hours, Plant, Recipe, mass_per_second }
 import ./recommend { Margin }
 import ./units { Mass }
 
@@ -22,18 +22,50 @@ pub data Plan { outcomes: List<Outcome>, balances: List<Balance> }
 // Gives a recommended rate to each order that has none. A search takes seconds, so each recipe gets
 // only one.
 pub fn with_rates(plant: Plant, requests: [Request], hours: Hours, margin: Margin) -> List<Order> {
+  // An order keeps all that was written for it, whatever the margin.
+  claim if succeeds {
+    result.size == requests.size and every at, request in requests {
+      result[at].recipe == request.recipe
+        and result[at].tons == request.tons
+        and (request.rate is none or request.rate == result[at].rate)
+    }
+  }
+
+  // Any other rate is the one that's recommended, with this margin, for a recipe of that name.
+  claim if succeeds {
+    every at, request in requests {
+      request.rate is not none or any other in requests {
+        other.recipe.name == request.recipe.name
+          and recommended_rate(plant, other.recipe, hours, margin) == result[at].rate
+      }
+    }
+  }
+
+  claim if fails {
+    any request in requests { request.rate is none }
+  }
+
   var recommended = Map<Text, FeedRate>()
   requests.map(request => {
+    invariant every name, known in recommended {
+      any other in requests {
+        other.recipe.name == name and recommended_rate(plant, other.recipe, hours, margin) == known
+      }
+    }
+
     Request { recipe, tons, rate } = request
     if rate is some(given) { return Order { recipe, tons, rate: given } }
     if not recommended.has(recipe.name) {
-      best = recommend.advise(plant, recipe, max(hours, least_hours_to_recommend), margin).best
+      recommended[recipe.name] = recommended_rate(plant, recipe, hours, margin)
         else fail NoRate { recipe: recipe.name }
-      recommended[recipe.name] = best.rate
     }
 
     Order { recipe, tons, rate: recommended[recipe.name] }
   })
+}
+
+fn recommended_rate(plant: Plant, recipe: Recipe, hours: Hours, margin: Margin) -> FeedRate? {
+  recommend.advise(plant, recipe, max(hours, least_hours_to_recommend), margin).best?.rate
 }
 
 // One second of an order's feed. It's none if that can't be worked out.

@@ -35,6 +35,35 @@ pub data Cutback { margin: Margin, highest: FeedRate }
 
 // A slower feed takes longer to settle, so the lowered rate has to pass a run of its own.
 pub fn advise(plant: Plant, recipe: Recipe, hours: Hours, margin: Margin) -> Advice {
+  spec searched = search(plant, recipe, hours)
+  claim if margin == 0 { identical(result, searched) }
+  claim identical(result.survey, searched.survey)
+
+  // It's the highest rate that keeps the margin.
+  claim if result.best is some(best) {
+    searched.best is some(highest)
+      and is_under_by(margin, best.rate.units, highest.rate.units)
+      and not is_under_by(margin, best.rate.units + 1, highest.rate.units)
+  }
+
+  // A margin only leaves no rate if even 0.01 t/h is too high, or the lowered rate fails its run.
+  claim if result.best is none and searched.best is some(highest) {
+    if lowered(highest.rate, margin) is some(rate) {
+      objection_to(plant, recipe, trial.from_empty(plant, recipe, rate, hours)) is not none
+    } else {
+      not is_under_by(margin, 1, highest.rate.units)
+    }
+  }
+
+  // No margin lets in a rate that the search would have refused.
+  claim if result.best is some(best) {
+    feed = Blend.feed(plant, recipe, mass_per_second(best.rate))
+    identical(best, trial.from_empty(plant, recipe, best.rate, hours))
+      and is_safe(plant, recipe, best)
+      and trial.load_levels_off(Circuit.empty(plant), plant, feed, hours * 60)
+      and trial.never_overflows(Circuit.empty(plant), plant, feed, hours * 3600)
+  }
+
   found = search(plant, recipe, hours)
   if margin == 0 { return found }
   highest = found.best?.rate else return found
@@ -42,6 +71,11 @@ pub fn advise(plant: Plant, recipe: Recipe, hours: Hours, margin: Margin) -> Adv
   var advice = Advice { survey: found.survey, cutback: Cutback { margin, highest } }
   if lowered(highest, margin) is some(rate) { _ = advice.try_rate(plant, recipe, rate, hours) }
   advice
+}
+
+// The gap is at least the margin's share of the highest rate. Both are in hundredths of a t/h.
+spec fn is_under_by(margin: Margin, rate: Int, highest: Int) -> Bool {
+  (highest - rate) * 10_000 >= highest * margin.units
 }
 
 // Rounds down, and is none if that leaves nothing.
