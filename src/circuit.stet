@@ -138,6 +138,7 @@ pub fn Circuit.run(
 
   var readings = List<Reading>()
   for minute in 0..minutes {
+    // The circuit is where the steps so far lead, and each minute of them has its true reading.
     invariant @follows(old self, feed, minute * 60)
     invariant (old self).after(plant, feed, minute * 60) == self
     invariant readings.size == minute and (old self).gives(plant, feed, readings)
