@@ -18,9 +18,9 @@ Build it with `stet release -o out/grind`. Then:
 |-|-|
 | `batch` | The time and energy to grind one closed charge to the target, and how far each mineral lags |
 | `run` | What a feed rate in t/h leads to: returned load, fineness, energy, time in the mill, mass balance |
-| `recommend` | The highest rate it finds that settles, meets the target and doesn't overflow the return line |
+| `recommend` | The highest rate it finds that settles, meets the target and doesn't overflow the return line. It also takes `--margin` |
 | `change` | The time and the tons of mixed output after a switch. It also takes `--new-rate` and `--tolerance` |
-| `plan` | The time, the good product and the waste of orders that are run back to back. It also takes `--tolerance` |
+| `plan` | The time, the good product and the waste of orders that are run back to back. It also takes `--tolerance` and `--margin` |
 
 Each simulates up to 100 hours, or `--hours N` up to 1,000. `recommend` begins like this:
 
@@ -70,6 +70,24 @@ Each second's product is *mixed* if any mineral is off the order's recipe by mor
 and otherwise *good*. An order ends with the second that brings its good product to its tons. Warnings
 follow the tables if an order's rate runs away, the return line overflows, or it isn't filled in time.
 
+## Keeping a margin
+`recommend` and `plan` take `--margin N`, a percentage from 0 to 50, which is 0 unless you give it. The
+recommended rate is then the highest one less N percent of it, rounded down to 0.01 t/h. With
+`--margin 2`, the report for porcelain has:
+
+    Recommended    23.02 t/h
+    Margin         2% under 23.49 t/h
+
+The rows below those describe the lowered rate, and the table at the end is still the search for the
+highest. In a plan, each order without a rate gets the lowered one, and an order's own rate is left alone.
+
+On the example's week, `--margin 2` saves all 89 t of the porcelain that's too coarse after wall, and
+fills that order three hours sooner. The first wall order takes 52 minutes longer, so the week is about
+two hours shorter, at 152 h 35 min 5 s, and takes 20.34 kWh for each good ton in place of 20.63.
+
+There's no rate to recommend if the margin leaves less than 0.01 t/h, or a rate that fails the checks that
+the highest one passed. A slower feed takes longer to settle, so a wide margin may need more `--hours`.
+
 ## The plant file
 Copy [examples/tile-works.txt](examples/tile-works.txt), and put in your own figures. Write decimals
 with a point. Every list runs from coarse to fine, and the pan is what passes all the sieves.
@@ -112,6 +130,11 @@ finer rules.
   was on its way back had stopped growing: it ended at most 0.01% and a milligram above what it was after
   any minute of the last quarter. The return line could carry it after every second, and the last
   minute's product meets the recipe's target. Any "next rate up" is 0.01 t/h higher.
+- **With a margin,** all of that holds for the lowered rate. It's at least that percentage under the rate
+  that's found without one, and 0.01 t/h more wouldn't be. A margin only leaves no rate if even 0.01 t/h
+  is too high, or the lowered rate fails its own run. With 0, the result is the search's, unchanged.
+- **An order's own rate** is the one that it's fed at, whatever the margin. Any other order gets the rate
+  that's recommended, with that margin, for a recipe of its name.
 - **A batch** is called done exactly when its residue on the target's sieve is within its recipe's target.
 - **Mixed output.** From its reported end to the end of the run, every mineral's share of each second's
   product is within the tolerance of the new recipe, and in some second of the minute before, that wasn't
@@ -125,7 +148,7 @@ finer rules.
 - **A plan's balance.** Each mineral's feed is that of the orders, at their rates and for their times. It
   equals the orders' good and off-spec product plus what's given as left in the circuit, to the microgram.
 
-**Where the proofs stop:** they go from a plant and orders that have been read, and given their rates, to
+**Where the proofs stop:** they go from a plant and orders that have been read, to
 results that haven't yet been printed, and are about calls that end without a panic. They say nothing of
 the time after a run, and whether a run has settled goes by one reading a minute. A recommended rate is
 proved to pass the checks against the runaway limit and the load's level, and an order's runaway warning
@@ -139,7 +162,7 @@ to follow the first of them. But those checks are in floats, and are only tested
   and that a steady load stays within 0.1% long after the run.
 - That the search finds a rate, that no higher one is good, and that a batch stops at the first
   second that it could.
-- That an order stops at the first second that fills it, and that one without a rate gets `recommend`'s.
+- That an order stops at the first second that fills it, and the length of the runs that find its rate.
 - Reading the files and the command line, including which target each recipe gets, and every figure as
   it's printed, including energy and a plan's totals.
 

@@ -58,6 +58,7 @@ expect 0 'load still growing' slow run chalk --rate 0.01 --hours 1000
 expect 1 'target not reached in 1000 h' huge batch flint --hours 1000
 expect 1 'never breaks' huge recommend flint --hours 1000
 expect 0 'Recommended' huge recommend chalk --hours 1000
+expect 0 'Margin         50% under' huge recommend chalk --hours 1000 --margin 50
 
 # The largest order, at the highest rate for the longest time, and then a great many small ones.
 echo 'flint = 1000000 at 1000' > orders
@@ -67,3 +68,4 @@ echo 'chalk = 1000000 at 1000' > orders
 expect 1 '1000 h  999000.00' open plan orders --hours 1000
 yes 'chalk = 0.01' | head -n 100000 > orders
 expect 0 '100000 chalk' open plan orders
+expect 0 '100000 chalk     500.00' open plan orders --hours 1000 --margin 50

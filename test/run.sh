@@ -28,6 +28,14 @@ expect_exit 0 "$PROGRAM" "$plant" recommend porcelain
 expect_text out 'Recommended    23.49 t/h'
 expect_text out 'Next rate up   23.50 t/h: product too coarse'
 
+expect_exit 0 "$PROGRAM" "$plant" recommend porcelain --margin 2
+expect_text out 'Recommended    23.02 t/h'
+expect_text out 'Margin         2% under 23.49 t/h'
+
+# In 12 hours, the highest rate settles, and half of it doesn't.
+expect_exit 1 "$PROGRAM" "$plant" recommend porcelain --margin 50 --hours 12
+expect_text out 'Margin         50% under 23.49 t/h is 11.74 t/h: not yet settled'
+
 # In 24 hours, 7.79 t/h doesn't settle, and 8.66 misses this target. Some rates between them are good.
 sed 's/residue_percent = 12/residue_percent = 5.2/' "$plant" > finer
 expect_exit 0 "$PROGRAM" finer recommend porcelain --hours 24
