@@ -42,7 +42,9 @@ pub fn with_rates(plant: Plant, requests: [Request], hours: Hours, margin: Margi
   }
 
   claim if fails {
-    any request in requests { request.rate is none }
+    any request in requests {
+      request.rate is none and recommended_rate(plant, request.recipe, hours, margin) is none
+    }
   }
 
   var recommended = Map<Text, FeedRate>()
