@@ -121,38 +121,44 @@ finer rules.
   returning material leave it in its size class. So no run or batch ends with more of a mineral above a
   sieve's size than it began with and was fed.
 - **A list of sieves** is accepted exactly when it isn't empty and strictly falls.
-- **The readings are true.** A run has one for each minute, with all that's on its way back at the end
-  of that minute, the most that was after any of its seconds, and all the product made during it.
+- **A run's readings,** one for each minute, match the simulation: the returned load at the end of that
+  minute, its peak during the minute, and the product made in it.
 - **An overflow** of the return line is found if it's over its capacity after any second of a run.
 - **A steady run** has kept its returned load and its product within 0.01% and a milligram of their last
   readings, in every reading of its last quarter.
-- **A recommended rate** was itself simulated from empty, for the whole time, and settled in that way. What
-  was on its way back had stopped growing: it ended at most 0.01% and a milligram above what it was after
-  any minute of the last quarter. The return line could carry it after every second, and the last
-  minute's product meets the recipe's target. Any "next rate up" is 0.01 t/h higher.
-- **With a margin,** all of that holds for the lowered rate. It's at least that percentage under the rate
-  that's found without one, and 0.01 t/h more wouldn't be. A margin only leaves no rate if even 0.01 t/h
-  is too high, or the lowered rate fails its own run. With 0, the result is the search's, unchanged.
+- **A recommended rate,** with or without a margin, was itself simulated from empty for the whole time, and
+  was steady. Its returned load ended at most 0.01% and a milligram above any reading of the last quarter,
+  and never overflowed the return line. Its last minute's product met the recipe's target. Without a
+  margin, any "next rate up" is 0.01 t/h higher.
+- **A margin** gives the highest rate, in steps of 0.01 t/h, that's at least that percentage under the one
+  found without it. It gives none only if that's less than 0.01 t/h, or fails its own run. A margin of 0
+  changes nothing.
 - **An order's own rate** is the one that it's fed at, whatever the margin. Any other order gets the rate
-  that's recommended, with that margin, for a recipe of its name.
+  that the plan found for its recipe. That this is `recommend`'s rate, with the same margin and from runs
+  of the right length, is only tested.
 - **A batch** is called done exactly when its residue on the target's sieve is within its recipe's target.
 - **Mixed output.** From its reported end to the end of the run, every mineral's share of each second's
-  product is within the tolerance of the new recipe, and in some second of the minute before, that wasn't
-  so. Its mass is all the product until then. The new recipe starts on the circuit as the old one left it.
+  product is within the tolerance of the new recipe. The reported end is the first whole minute for which
+  that's true, and the tons are all the product until then. The new recipe starts on the circuit as the
+  old one left it.
 - **A plan's good product** is that of just the seconds in which every mineral was within the tolerance of
-  the order's recipe, and the residue within that recipe's target. Mixed and coarse are as exact. The
-  orders run in turn from empty, each on the circuit as the last one left it.
+  the order's recipe, and the residue within that recipe's target. The other seconds count as mixed if a
+  mineral was off, and otherwise as coarse. The orders run in turn from empty, each on the circuit as the
+  last one left it.
 - **An order** gets a "not filled" warning exactly when its good product is short of its tons, and that only
   happens once the time is up. No plan takes more than its time. An order gets an overflow warning
   exactly when the line is over its capacity after one of its seconds, with the minute of the first.
 - **A plan's balance.** Each mineral's feed is that of the orders, at their rates and for their times. It
   equals the orders' good and off-spec product plus what's given as left in the circuit, to the microgram.
 
-**Where the proofs stop:** they go from a plant and orders that have been read, to
-results that haven't yet been printed, and are about calls that end without a panic. They say nothing of
-the time after a run, and whether a run has settled goes by one reading a minute. A recommended rate is
-proved to pass the checks against the runaway limit and the load's level, and an order's runaway warning
-to follow the first of them. But those checks are in floats, and are only tested.
+**Where the proofs stop:**
+- They cover the calculation, after the input is read and before the report is printed, and only if it
+  doesn't crash.
+- They say nothing of the time after a run, and "steady" goes by one reading a minute. So a rate that
+  only just meets its target can miss it in a longer run, or after another recipe.
+- A recommended rate is proved to be checked against the runaway limit and the level that its load is
+  heading for, and an order to be warned of exactly when it fails the check against that limit. The checks
+  themselves, which work out the limit and the level in floats, are only tested.
 
 **Only tested:**
 - How much is broken, discharged and sent back in a second, and that each mineral breaks at its own
@@ -162,9 +168,9 @@ to follow the first of them. But those checks are in floats, and are only tested
   and that a steady load stays within 0.1% long after the run.
 - That the search finds a rate, that no higher one is good, and that a batch stops at the first
   second that it could.
-- That an order stops at the first second that fills it, and the length of the runs that find its rate.
-- Reading the files and the command line, including which target each recipe gets, and every figure as
-  it's printed, including energy and a plan's totals.
+- That an order stops at the first second that fills it.
+- Reading the files and the command line, including which target each recipe gets.
+- The exit code, and every figure as it's printed, including energy and a plan's totals.
 
 **Checked at run time:** the range of each input, that a plant's lists have matching sizes, and that no
 mass overflows or goes below zero.
