@@ -71,3 +71,49 @@ These follow README.md and NOTES.md, but could hurt a user. "The slow plant" is 
    but the default can be too short as well. With a mineral that's 0.01% of the recipe, of which 0.04% is coarse
    and breaks at 0.000083 a minute (1 t mill, 50% bypass, 1 s return, 50 t/h, the rest all fines), runs of 1, 100
    and 1,000 h are all "steady", and give it 1.2, 3.1 and 6.0 min.
+
+## 2027-01-07, a second review, at 1293e0b
+One small new bug, and no wrong figure. The code hasn't changed, so all that's above still stands.
+
+**What I tried**
+- The printed figures of `batch`, `run`, `change` and `plan` on 500 random plants, against a model of my own in
+  floats. They had up to 6 minerals and 8 sieves, recipes with their own targets, and shuffled lines. 483 agreed
+  throughout. The rest differed by rounding or a tie: a few seconds of an order, or once a residue's last digit.
+- All five commands on 600 plants with values at their limits. None panicked or printed a NaN.
+- Odd numbers in the plant file, recipes with names like `help`, `a=b` or `gres porcelánico`, options repeated
+  or on the wrong command, orders pasted into the plant file, and two recipes exactly the tolerance apart.
+- Large input. 100,000 orders, or 2,000 recipes, at their own rates, take under a second. In a release build,
+  `recommend` with 32 sieves takes 21 s, or 3.5 min with `--hours 1000`.
+
+### Bugs
+**3. `recommend` suggests a longer run for a target that no rate can meet, even at the longest run.** Here the
+sand on the 63 µm sieve never breaks, so wall's residue can't go under 7.25%, and the target is 5%:
+
+    sed 's/0.03  0.02/0.03  0/; s/residue_percent = 12/residue_percent = 5/' examples/tile-works.txt > plant
+    grind plant recommend wall
+    grind plant recommend wall --hours 1000
+
+- Right answer: no rate, and no such hint. NOTES.md gives the hint for a run "so short that no step settles",
+  but at 100 h, 32 steps settle and are too coarse. No length of run can help.
+- It did: rightly found no rate, but said "a longer run (--hours) may settle". Following that took 40 s in a
+  release build, and gave the same hint at 1,000 h, though `--hours 1001` is refused.
+
+### For the owner to decide
+These follow README.md and NOTES.md too. "The three orders" are `wall = 900`, `porcelain = 900` and `wall = 900`.
+
+5. **Should more time available make a plan worse?** If neither the target nor the return line limits the rate,
+   a larger `--hours` moves it closer to the runaway limit, where the output stays mixed for longer. On the example
+   with `cut_um = 63` and no `return_capacity_t_per_h`, the three orders take 74 h 41 min and waste 1,334 t. With
+   `--hours 1000` they take 115 h 12 min and waste 4,468 t, for the same 2,700 t. Wall's rate then heads for a
+   returned load of 20 times the feed, which the plan doesn't show. It exits 0, and `--margin 2` still wastes 3,261 t.
+6. **Should `plan` warn of an order's own rate that's just under the runaway limit?** On the example with
+   `target_residue_percent = 40` and no return capacity, `porcelain = 900 at 79` with `--hours 168` wastes 7,785 t
+   and leaves 232 t in the return line of a 20 t mill. It gives no warning and exits 0, though `run` says "load
+   still growing" of that rate.
+7. **Should `change` mention product that's too coarse after the mixed output ends?** On the example,
+   `change wall porcelain --rate 42.62 --new-rate 23.49` gives 84 t of mixed output, and says that Before and After
+   both meet the target. Only `plan` shows the further 89 t that's too coarse, so someone who goes by `change`
+   would send it on as good.
+8. **Should a plan's recommended rates leave room in the return line for a change of recipe?** On the example
+   with `target_residue_percent = 40`, the three orders overflow it twice, at rates that the program chose. It does
+   warn, and exits 1. `--margin 2` leaves one overflow, and `--margin 5` none.
