@@ -1,11 +1,7 @@
 # Notes
 
 ## Open questions about the spec
-- What if a margin lowers the rate to one that doesn't settle in the time? A slower feed takes longer to
-  settle, so its load can still be growing at the end, though the highest rate's isn't. The ticket would
-  recommend it, and rule 4 forbids that. For now there's no rate to recommend, and more `--hours` is the
-  cure. The same goes for a run that's "not yet settled", since a recommended rate has always had to be
-  steady. The example's porcelain meets that with `--hours 12 --margin 50`, and not with 24 hours.
+None.
 
 ## Rules that must always hold
 1. Material never moves to a coarser size class.
@@ -51,6 +47,7 @@
   unless it's given. If that leaves less than 0.01 t/h, the report is the usual one for no rate.
 - The lowered rate gets a run of its own, which has to be steady, on target and within the return line's
   capacity. If it isn't, nothing is recommended, no other rate is tried, and the "Margin" row says why.
+  A slower feed takes longer to settle, so it can fail where the highest rate passed.
 - `change` runs each recipe for `--hours`, and gives a time only if both end steady. Output is mixed until
   every mineral's share of each second's product stays within the tolerance of the new recipe, whatever
   its fineness. Times are rounded up to a minute. Before is judged by the old recipe's target, and After
