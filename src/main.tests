@@ -1,6 +1,8 @@
 // These tests run the real main on a simulated machine, where "plant" is the samples' small file.
 import server/scenarios { CommandResult, run_command, start_command, write_file }
-import ./samples { floor_target, small_file, tile_works_file, trickle_file, two_bodies_file }
+import ./samples {
+  blue_file, floor_target, small_file, tile_works_file, trickle_file, two_bodies_file,
+}
 
 fn with_plant(text: Str, scene: fn()) {
   scenarios.run(main, autostart: false, files: [("plant", text)], scene)
@@ -481,6 +483,29 @@ test "change gives the time, the tons and each mineral's share meanwhile" with s
   })
 }
 
+test "change waits for a stain to wash out, and gives its limit" with scenarios {
+  report = """
+    Changing from blue at 13.7 t/h to wall at 13.7 t/h
+
+    Mixed output  26 min, 5.94 t
+    Tolerance     ±0.5 on each mineral's percentage, ±0.04 on stain's
+    Before        2.61 t/h returned, residue 17.24%, which meets the target
+    After         2.58 t/h returned, residue 17.08%, which meets the target
+
+    Product, %      clay   sand   stain
+    at the change  79.60  20.00    0.40
+    after 15 min   79.88  19.99    0.13
+    after 27 min   79.97  20.00    0.04
+    new recipe     80.00  20.00    0.00
+    off it for     0 min  0 min  26 min
+
+    """
+  with_plant(blue_file, () => {
+    expect run_command("plant change blue wall --rate 13.7 --hours 10")
+      == CommandResult { stdout: report }
+  })
+}
+
 test "change gives no time unless both recipes settle" with scenarios {
   with_plant(small_file, () => {
     too_fast = run_command("plant change softest hardest --rate 20 --hours 2")
@@ -718,6 +743,24 @@ test "plan can fill an order from what the last one left, if the tolerance allow
   expect_plan(two_bodies_file + floor_target, orders, "--tolerance 100", CommandResult {
     stdout: report,
   })
+}
+
+test "plan counts blue without its stain as mixed, and wall with it" with scenarios {
+  report = """
+    Order   Feed, t/h             Time  Good, t  Mixed, t  Coarse, t  kWh/good t
+    1 wall      13.70   2 h 3 min 46 s    20.00      6.17       0.00        9.28
+    2 blue      13.70      47 min 45 s     5.00      5.90       0.00       14.32
+    3 wall      13.70      47 min 44 s     5.00      5.90       0.00       14.32
+    total           -  3 h 39 min 15 s    30.00     17.97       0.00       10.96
+
+    Mineral  Fed, t  Good, t  Off spec, t  In circuit, t
+    clay     40.006   23.992       14.490          1.524
+    sand     10.012    5.990        3.460          0.562
+    stain     0.044    0.020        0.024          0.000
+
+    """
+  orders = "wall = 20 at 13.7\nblue = 5 at 13.7\nwall = 5 at 13.7\n"
+  expect_plan(blue_file, orders, "", CommandResult { stdout: report })
 }
 
 test "plan names only the first order that no rate can be recommended for" with scenarios {

@@ -196,3 +196,19 @@ pub const two_bodies_file = """
   """
 
 pub const floor_target = "target_um = 125\ntarget_residue_percent = 8.5\n"
+
+// The two bodies and a third, which is wall with a little stain in place of clay.
+pub const blue_file = two_bodies_file + """
+  [mineral stain]
+  feed_percent = 70 20 5 5
+  breakage_per_minute = 0.2 0.12 0.08
+  split 250 = 40 25 35
+  split 125 = 45 55
+  split 63 = 100
+
+  [recipe blue]
+  clay = 79.6
+  sand = 20
+  stain = 0.4
+
+  """
