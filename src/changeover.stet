@@ -154,6 +154,11 @@ fn extend_lags(
 pub fn is_on_recipe(made: [Mass], recipe: Recipe, mineral: Size, tolerance: Tolerance) -> Bool {
   claim result == is_within(made, recipe, mineral, tolerance)
 
+  // Whatever the tolerance, it has at least nine tenths of an ingredient that's under 5%.
+  claim if result and recipe.minerals.percents[mineral] < 5 {
+    made[mineral] * 10_000 * 10 >= made.sum() * recipe.minerals.percents[mineral].units * 9
+  }
+
   total = i128(made.sum())
   goal = total * recipe.minerals.percents[mineral].units
   actual = i128(made[mineral]) * hundred_percent

@@ -1,8 +1,9 @@
 // These tests run the real main on a simulated machine, where "plant" is the samples' small file.
 import server/scenarios { CommandResult, run_command, start_command, write_file }
 import ./samples {
-  blue_file, floor_target, small_file, tile_works_file, trickle_file, two_bodies_file,
+  Small, blue_file, floor_target, small_file, tile_works_file, trickle_file, two_bodies_file,
 }
+import ./units { Percent, to_float }
 
 fn with_plant(text: Str, scene: fn()) {
   scenarios.run(main, autostart: false, files: [("plant", text)], scene)
@@ -761,6 +762,50 @@ test "plan counts blue without its stain as mixed, and wall with it" with scenar
     """
   orders = "wall = 20 at 13.7\nblue = 5 at 13.7\nwall = 5 at 13.7\n"
   expect_plan(blue_file, orders, "", CommandResult { stdout: report })
+}
+
+// Two powders, of which nothing is sent back. Each recipe has its own percentage of the second.
+fn powders_file(stains: [Percent]) -> Text {
+  var file = copy small_file.cut_text("[mineral").0
+  for name in ["body", "stain"] {
+    file.add("[mineral {name}]\nfeed_percent = 0 0 0 100\nbreakage_per_minute = 1 1 1\n")
+    file.add("split 500 = 0 0 100\nsplit 125 = 0 100\nsplit 63 = 100\n")
+  }
+
+  for at, stain in stains {
+    file.add("[recipe r{at}]\nbody = {100 - stain}\nstain = {stain}\n")
+  }
+
+  file
+}
+
+const stain_percents: [Percent; 5] = [0, 0.01, 0.45, 4.99, 5]
+const stain_tolerances: [Percent; 5] = [0.5, 0.01, 0.04, 0.3, 10]
+
+test "output is mixed for just as long as a mineral is outside its limit" (
+  drawn: [Small; 4],
+  choice: Small,
+) with scenarios {
+  stains = drawn.map(at => stain_percents[at])
+  tolerance = stain_tolerances[choice]
+  usual = if stains[1] > 0 { stains[1] } else { stains.filter(stain => stain > 0).min() else 100 }
+  limit = min(to_float(tolerance), if usual < 5 { to_float(usual) / 10.0 } else { 100.0 })
+
+  // The mill is a stirred tank that holds 100 seconds of feed, at 0.01 t a second.
+  var off = (to_float(stains[0]) - to_float(stains[1])).abs() / 1.01, seconds = 0
+  while off > limit {
+    off /= 1.01
+    seconds += 1
+  }
+
+  with_plant(powders_file(stains), () => {
+    change = run_command("plant change r0 r1 --rate 36 --hours 1 --tolerance {tolerance}").stdout
+    expect change.contains("Mixed output  {seconds.ceil_div(60)} min, ")
+
+    write_file("orders", "r0 = 1 at 36\nr1 = 1 at 36")
+    second_order = run_command("plant plan orders --tolerance {tolerance}").stdout.lines()[2]
+    expect second_order.words().list().last_items(3)[0] == Percent.units(seconds).text()
+  })
 }
 
 test "plan names only the first order that no rate can be recommended for" with scenarios {
