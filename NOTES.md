@@ -8,10 +8,10 @@ None.
 2. Each mineral's mass is conserved: what was fed is in the mill, on its way back, or in the product.
 3. Sieve sizes are strictly ordered, without duplicates.
 4. A feed rate whose returned load is still growing at the end is never recommended.
-5. Output is never called clean while some of it is still off the new recipe.
+5. Output is never called clean while some of it is outside any mineral's limit for the new recipe.
 6. A batch is never called done while it's coarser than its recipe's target.
-7. In a plan, nothing that's off its order's recipe or coarser than that recipe's target counts as
-   good, and no order is called filled short of its tons.
+7. In a plan, nothing that's outside any mineral's limit for its order's recipe, or coarser than that
+   recipe's target, counts as good, and no order is called filled short of its tons.
 8. Over a whole plan, each mineral's feed equals its good, off-spec and remaining mass.
 9. A rate that's recommended with a margin is at least that far under the highest one.
 10. An order with its own rate runs at exactly that rate, whatever the margin.
@@ -49,16 +49,17 @@ None.
   capacity. If it isn't, nothing is recommended, no other rate is tried, and the "Margin" row says why.
   A slower feed takes longer to settle, so it can fail where the highest rate passed.
 - `change` runs each recipe for `--hours`, and gives a time only if both end steady. Output is mixed until
-  every mineral's share of each second's product stays within the tolerance of the new recipe, whatever
+  every mineral's share of each second's product stays within its limit for the new recipe, whatever
   its fineness. Times are rounded up to a minute. Before is judged by the old recipe's target, and After
   by the new one's.
+- The Tolerance row in `change` gives the limits for the new recipe, even of minerals that neither has.
 - An order is `RECIPE = TONS` or `RECIPE = TONS at RATE`, for 0.01 to 1,000,000 t. The whole orders file
   is checked before anything is run, and one with no orders is refused.
 - An order without a rate gets `recommend`'s with the same margin, from runs of 100 hours, or of
   `--hours` if that's more. If there's none, the plan isn't run, even if the time would have been up
   before that order.
 - `plan` judges each second's product whole, against the order being fed: mixed if any mineral is off the
-  recipe by more than the tolerance, or else coarse if it misses the recipe's target, or else good.
+  recipe by more than its limit, or else coarse if it misses the recipe's target, or else good.
 - An order keeps the whole second that fills it, and the next starts on the circuit as it was left.
   `--hours` is the time for the whole plan, which goes on through a runaway or an overflow.
 - An order is warned of if its rate runs away, even if it never began, if the return line is over its

@@ -65,10 +65,26 @@ An order without a rate gets the one that `recommend` gives, from runs of 100 ho
 that's more. If there's none, that's all that `plan` says. The circuit starts empty, and each order
 takes it over as the last one left it.
 
-Each second's product is *mixed* if any mineral is off the order's recipe by more than the tolerance
-(0.5 percentage points, or `--tolerance N`). Otherwise it's *coarse* if it misses the recipe's target,
+Each second's product is *mixed* if any mineral is off the order's recipe by more than its limit,
+which the next section gives. Otherwise it's *coarse* if it misses the recipe's target,
 and otherwise *good*. An order ends with the second that brings its good product to its tons. Warnings
 follow the tables if an order's rate runs away, the return line overflows, or it isn't filled in time.
+
+## How far a mineral may be off
+In `plan` and `change`, a mineral's share of the product may be off the recipe that's being fed by the
+tolerance, which is 0.5 percentage points, or `--tolerance N`. A small ingredient has a tighter limit.
+Take its percentage in that recipe or, if that's 0, the least above 0 that any recipe in the file gives
+it. If that's under 5, it may be off by only a tenth of it, unrounded, or by the tolerance if that's less.
+Exactly that far off is within the limit.
+
+So a blue with 0.4% of stain has to have from 0.36% to 0.44%, and a recipe without stain may have 0.04%
+at most. `change` lists each limit that's under the tolerance:
+
+    Tolerance     ±0.5 on each mineral's percentage, ±0.04 on stain's
+
+The rule stops at 5%, and only knows the recipes in the file. A mineral at 5% or more keeps the whole
+tolerance, so one of 5 or more can let it go missing. If the only blue in the file has 5% of stain, wall
+may have 0.5% and still count as good. Whether that shows in a tile is for you to judge.
 
 ## Keeping a margin
 `recommend` and `plan` take `--margin N`, a percentage from 0 to 50, which is 0 unless you give it. The
@@ -137,11 +153,13 @@ finer rules.
   that the plan found for its recipe. That this is `recommend`'s rate, with the same margin and from runs
   of the right length, is only tested.
 - **A batch** is called done exactly when its residue on the target's sieve is within its recipe's target.
+- **Each mineral's limit** is as given above, with the least percentage taken from all the file's recipes.
+  Good or clean product has at least nine tenths of each ingredient that's under 5% of its recipe.
 - **Mixed output.** From its reported end to the end of the run, every mineral's share of each second's
-  product is within the tolerance of the new recipe. The reported end is the first whole minute for which
+  product is within its limit for the new recipe. The reported end is the first whole minute for which
   that's true, and the tons are all the product until then. The new recipe starts on the circuit as the
   old one left it.
-- **A plan's good product** is that of just the seconds in which every mineral was within the tolerance of
+- **A plan's good product** is that of just the seconds in which every mineral was within its limit for
   the order's recipe, and the residue within that recipe's target. The other seconds count as mixed if a
   mineral was off, and otherwise as coarse. The orders run in turn from empty, each on the circuit as the
   last one left it.

@@ -1,12 +1,23 @@
 // How long the output stays mixed after the feed switches from one recipe to another.
 import ./blend { Blend }
 import ./circuit { Circuit }
-import ./plant { FeedRate, Hours, Plant, Recipe, mass_per_second }
+import ./plant { FeedRate, Hours, Mineral, Plant, Recipe, mass_per_second }
 import ./trial { Trial }
-import ./units { Hundredths, Mass, hundred_percent }
+import ./units { Hundredths, Mass, Percent, hundred_percent }
 
 // How far a mineral's share of the product may be from its recipe's, in percentage points.
 pub type Tolerance = Hundredths where 0.01 <= it <= 100
+
+// How far one mineral's may be. A tenth of a percentage takes a third place.
+pub type Limit = Decimal(3)
+
+// The tolerance alone would let a small ingredient go missing, or linger in the next recipe.
+// `percent` is what the recipe that's being fed gives the mineral.
+pub fn limit_on(mineral: Mineral, percent: Percent, tolerance: Tolerance) -> Limit {
+  widest = Limit.units(tolerance.units * 10)
+  usual = if percent > 0 { percent } else { mineral.least_percent else return widest }
+  if usual < 5 { min(Limit.units(usual.units), widest) } else { widest }
+}
 
 pub data Stage { recipe: Recipe, rate: FeedRate }
 
@@ -23,12 +34,22 @@ pub data Changeover {
 }
 
 // There is some product, and this mineral's percentage of it is within the tolerance of the
-// recipe's.
-pub spec fn is_within(made: [Int], recipe: Recipe, mineral: Int, tolerance: Tolerance) -> Bool {
+// recipe's. If that's under 5, it's within a tenth of it too. If it's 0, the least that any recipe
+// has takes its place in that rule.
+pub spec fn is_within(
+  made: [Int],
+  plant: Plant,
+  recipe: Recipe,
+  mineral: Int,
+  tolerance: Tolerance,
+) -> Bool {
+  mass = made.get(mineral) else return false
+  percent = recipe.minerals.percents.get(mineral) else return false
+  off = (mass * 10_000 - made.sum() * percent.units).abs()
+  usual = if percent == 0 { plant.minerals.get(mineral)?.least_percent } else { percent }
   made.sum() > 0
-    and made.get(mineral) is some(mass)
-    and recipe.minerals.percents.get(mineral) is some(percent)
-    and (mass * 10_000 - made.sum() * percent.units).abs() <= made.sum() * tolerance.units
+    and off <= made.sum() * tolerance.units
+    and if usual is some(small) and small < 5 { off * 10 <= made.sum() * small.units }
 }
 
 // The mineral has its share in every second from `lag` to `end`, and didn't in the one before.
@@ -45,11 +66,11 @@ spec fn is_lag(
   0 <= lag <= end
     and every second in lag..end {
       start.made_in(plant, feed, second) is some(made)
-        and is_within(made, recipe, mineral, tolerance)
+        and is_within(made, plant, recipe, mineral, tolerance)
     }
     and (lag == 0
       or start.made_in(plant, feed, lag - 1) is some(made)
-        and not is_within(made, recipe, mineral, tolerance))
+        and not is_within(made, plant, recipe, mineral, tolerance))
 }
 
 // Runs the old recipe from empty, and then the new one for just as long.
@@ -71,7 +92,9 @@ pub fn run(plant: Plant, from: Stage, to: Stage, tolerance: Tolerance, hours: Ho
   claim if result.mixed is some(mixed) {
     every second in mixed.minutes * 60..hours * 3600 {
       result.before.circuit.made_in(plant, feed, second) is some(made)
-        and every mineral in 0..result.lags.size { is_within(made, to.recipe, mineral, tolerance) }
+        and every mineral in 0..result.lags.size {
+          is_within(made, plant, to.recipe, mineral, tolerance)
+        }
     }
   }
 
@@ -127,7 +150,7 @@ fn find_lags(
     }
 
     made = circuit.run_one_second(plant, feed)
-    extend_lags(edit lags, second, made, to.recipe, tolerance)
+    extend_lags(edit lags, second, made, plant, to.recipe, tolerance)
   }
 
   lags
@@ -138,30 +161,41 @@ fn extend_lags(
   edit lags: [Size],
   second: Size,
   made: [Mass],
+  plant: Plant,
   recipe: Recipe,
   tolerance: Tolerance,
 ) {
   claim every mineral, lag in lags {
     lag
-      == if is_within(made, recipe, mineral, tolerance) { (old lags)[mineral] } else { second + 1 }
+      == if is_within(made, plant, recipe, mineral, tolerance) {
+        (old lags)[mineral]
+      } else {
+        second + 1
+      }
   }
 
   for mineral, edit lag in lags {
-    if not is_on_recipe(made, recipe, mineral, tolerance) { lag = second + 1 }
+    if not is_on_recipe(made, plant, recipe, mineral, tolerance) { lag = second + 1 }
   }
 }
 
-pub fn is_on_recipe(made: [Mass], recipe: Recipe, mineral: Size, tolerance: Tolerance) -> Bool {
-  claim result == is_within(made, recipe, mineral, tolerance)
+pub fn is_on_recipe(
+  made: [Mass],
+  plant: Plant,
+  recipe: Recipe,
+  mineral: Size,
+  tolerance: Tolerance,
+) -> Bool {
+  claim result == is_within(made, plant, recipe, mineral, tolerance)
 
   // Whatever the tolerance, it has at least nine tenths of an ingredient that's under 5%.
   claim if result and recipe.minerals.percents[mineral] < 5 {
     made[mineral] * 10_000 * 10 >= made.sum() * recipe.minerals.percents[mineral].units * 9
   }
 
+  percent = recipe.minerals.percents[mineral]
   total = i128(made.sum())
-  goal = total * recipe.minerals.percents[mineral].units
-  actual = i128(made[mineral]) * hundred_percent
-  margin = total * tolerance.units
-  total > 0 and goal - margin <= actual <= goal + margin
+  off = i128(made[mineral]) * hundred_percent - total * percent.units
+  margin = total * limit_on(plant.minerals[mineral], percent, tolerance).units
+  total > 0 and -margin <= off * 10 <= margin
 }

@@ -70,7 +70,7 @@ test "there's no time if either recipe runs away, however wide the tolerance" {
 fn seconds_mixed(grams: [Mass]) -> Size {
   var lags: List<Size> = [0, 0]
   for second, first in grams {
-    extend_lags(edit lags, second, [first, 1000 - first], recipe(soft: 50), 0.5)
+    extend_lags(edit lags, second, [first, 1000 - first], small_plant(), recipe(soft: 50), 0.5)
   }
 
   expect lags[0] == lags[1]
@@ -85,5 +85,28 @@ test seconds_mixed {
 }
 
 test "a second with no output isn't clean" {
-  expect not is_on_recipe([0, 0], recipe(soft: 50), each(0, 1), 100)
+  expect not is_on_recipe([0, 0], small_plant(), recipe(soft: 50), each(0, 1), 100)
+}
+
+// A ton of product has these grams of the hard mineral, and another recipe has `other` percent.
+fn is_hard_within(grams: Mass, percent: Percent, other: Percent, tolerance: Tolerance) -> Bool {
+  fed = recipe(soft: 100 - percent)
+  plant = Plant { ..small_plant(), recipes: [fed, recipe(soft: 100 - other)] }.with_least_percents()
+  is_on_recipe([1_000_000 - grams, grams], plant, fed, 1, tolerance)
+}
+
+test is_hard_within {
+  4049, 0.45, 0.01, 0.5 => false
+  4050, 0.45, 0.01, 0.5 => true
+  4950, 0.45, 0.01, 0.5 => true
+  4951, 0.45, 0.01, 0.5 => false
+  4900, 0.45, 0, 0.04   => true
+  4901, 0.45, 0, 0.04   => false
+  44_909, 4.99, 0, 100  => false
+  0, 5, 0.01, 5         => true
+  450, 0, 0.45, 0.5     => true
+  451, 0, 0.45, 0.5     => false
+  10_000, 0, 5, 1       => true
+  10_000, 0, 0, 1       => true
+  10_001, 0, 0, 1       => false
 }

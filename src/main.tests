@@ -507,6 +507,23 @@ test "change waits for a stain to wash out, and gives its limit" with scenarios 
   })
 }
 
+test "change lists each limit that's under the tolerance, in the file's order" with scenarios {
+  (options, row) = each(
+    ("wall wall", "±0.5 on each mineral's percentage, ±0.3 on sand's, ±0.045 on stain's"),
+    ("wall wall --tolerance 0.3", "±0.3 on each mineral's percentage, ±0.045 on stain's"),
+    ("wall wall --tolerance 0.04", "±0.04 on each mineral's percentage"),
+    ("wall navy", "±0.5 on each mineral's percentage, ±0.2 on stain's"),
+  )
+  plant = blue_file
+    .replace("clay = 80\nsand = 20", "clay = 97\nsand = 3")
+    .replace("79.6", "79.55")
+    .replace("stain = 0.4", "stain = 0.45")
+  with_plant(plant + "[recipe navy]\nstain = 2\nsand = 5\nclay = 93", () => {
+    report = run_command("plant change {options} --rate 10 --hours 1").stdout
+    expect report.contains("\nTolerance     {row}\n")
+  })
+}
+
 test "change gives no time unless both recipes settle" with scenarios {
   with_plant(small_file, () => {
     too_fast = run_command("plant change softest hardest --rate 20 --hours 2")

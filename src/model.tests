@@ -95,6 +95,21 @@ pub fn ModelOrder.all_good(self) -> F64 { total(@good) }
 // Twenty micrograms. The real circuit rounds each class of each second's product to one.
 const tie = 2e-11
 
+// How far a mineral may be off the recipe, as a fraction of the product.
+fn allowed_off(plant: Plant, recipe: Recipe, m: Size, tolerance: F64) -> F64 {
+  var allowed = tolerance / 100.0
+  for other in if recipe.minerals.percents[m] > 0 {
+    List.filled(1, recipe)
+  } else {
+    copy plant.recipes
+  } {
+    percent = other.minerals.percents[m]
+    if 0 < percent < 5 { allowed = min(allowed, fraction(percent) / 10.0) }
+  }
+
+  allowed
+}
+
 // Some seconds of one order. It leaves just the last one's product in the model.
 pub fn Model.grade(
   edit self,
@@ -105,6 +120,7 @@ pub fn Model.grade(
   seconds: Int,
 ) -> ModelOrder {
   nothing = List.filled(plant.minerals.size, 0.0)
+  allowed = List.filled_by(plant.minerals.size, m => allowed_off(plant, recipe, m, tolerance))
   var order = ModelOrder { good: nothing, mixed: nothing, coarse: nothing }
   for second in 1..=seconds {
     @product = Model.empty(plant).product
@@ -115,10 +131,7 @@ pub fn Model.grade(
     made = total(@product.join([]))
     var off = -made, residue = -made * fraction(recipe.target.residue)
     for m, percent in recipe.minerals.percents {
-      off = max(
-        off,
-        (total(@product[m]) - made * fraction(percent)).abs() - made * tolerance / 100.0,
-      )
+      off = max(off, (total(@product[m]) - made * fraction(percent)).abs() - made * allowed[m])
       residue += total(@product[m][..=recipe.target.sieve])
     }
 

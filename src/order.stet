@@ -28,8 +28,14 @@ pub data Outcome {
 pub type Warning = runs_away | overflows(minutes: Size) | not_filled
 
 // The grade of one second's product, of which `residue` is on the target's sieve or a coarser one.
-spec fn due_grade(made: [Int], residue: Int, recipe: Recipe, tolerance: Tolerance) -> Grade {
-  if any mineral in 0..made.size { not is_within(made, recipe, mineral, tolerance) } {
+spec fn due_grade(
+  made: [Int],
+  residue: Int,
+  plant: Plant,
+  recipe: Recipe,
+  tolerance: Tolerance,
+) -> Grade {
+  if any mineral in 0..made.size { not is_within(made, plant, recipe, mineral, tolerance) } {
     :mixed
   } else if residue * 10_000 > made.sum() * recipe.target.residue.units {
     :coarse
@@ -54,7 +60,10 @@ spec fn graded(
   before = try start.after(plant, feed, seconds - 1)
   after = try start.after(plant, feed, seconds)
   residue = after.made_over(recipe.target.sieve) - before.made_over(recipe.target.sieve)
-  if due_grade(after.made_since(before), residue, recipe, tolerance) != grade { return earlier }
+  if due_grade(after.made_since(before), residue, plant, recipe, tolerance) != grade {
+    return earlier
+  }
+
   earlier + after.made_of(mineral) - before.made_of(mineral)
 }
 
@@ -143,7 +152,7 @@ pub fn fill(
     earlier_residue = circuit.product_residue(sieve)
     made = circuit.run_one_second(plant, feed)
     residue = circuit.product_residue(sieve) - earlier_residue
-    match grade(made, residue, order.recipe, tolerance) {
+    match grade(made, residue, plant, order.recipe, tolerance) {
       :good => add(edit outcome.good, made)
       :mixed => add(edit outcome.mixed, made)
       :coarse => add(edit outcome.coarse, made)
@@ -159,11 +168,11 @@ pub fn fill(
 }
 
 // `made` is one second's product, by mineral, and `residue` is what stays on the target's sieve.
-fn grade(made: [Mass], residue: Mass, recipe: Recipe, tolerance: Tolerance) -> Grade {
-  claim result == due_grade(made, residue, recipe, tolerance)
+fn grade(made: [Mass], residue: Mass, plant: Plant, recipe: Recipe, tolerance: Tolerance) -> Grade {
+  claim result == due_grade(made, residue, plant, recipe, tolerance)
 
   for mineral in 0..made.size {
-    if not is_on_recipe(made, recipe, mineral, tolerance) { return :mixed }
+    if not is_on_recipe(made, plant, recipe, mineral, tolerance) { return :mixed }
   }
 
   if recipe.target.allows(residue, made.sum()) { :good } else { :coarse }

@@ -1,11 +1,11 @@
 import ./plant { Mineral, Target }
-import ./samples { mineral, recipe, small_plant, split }
+import ./samples { mineral, recipe, small_plant, split, tile_works }
 import ./units { Percent }
 
 // One second's kilogram, against a recipe of 50%, half a point, and a residue of at most 10%.
 fn grade_of_grams(first: Mass, residue: Mass) -> Grade {
   even = recipe(soft: 50, target: Target { sieve: 2, residue: 10 })
-  grade([first, 1000 - first], residue, even, 0.5)
+  grade([first, 1000 - first], residue, small_plant(), even, 0.5)
 }
 
 test grade_of_grams {
@@ -18,8 +18,8 @@ test grade_of_grams {
 
 test "a mineral that the recipe leaves out can make the product mixed by itself" {
   even = Recipe { ..recipe(soft: 50), minerals: split([50, 50, 0]) }
-  expect grade([496, 496, 8], 0, even, 0.5) == :mixed
-  expect grade([497, 498, 5], 0, even, 0.5) == :good
+  expect grade([496, 496, 8], 0, tile_works(), even, 0.5) == :mixed
+  expect grade([497, 498, 5], 0, tile_works(), even, 0.5) == :good
 }
 
 // At 36 t/h, the mill is full after 100 seconds, and each later one makes 0.01 t.

@@ -1,6 +1,6 @@
 // Reads a Plant from the technician's file, and checks every value in it. README.md has the format.
 import ./breakage { Breakage, BreakageRate, Split }
-import ./plant { Mineral, Plant, Positive, Recipe, ReturnSeconds, Target, Tons }
+import ./plant { Mineral, Plant, Positive, Recipe, ReturnSeconds, Target, Tons, is_least_percent }
 import ./sections { Entry, Mistake, Section }
 import ./sieves { Opening, Sieves }
 import ./units { Hundredths, Millionths, Percent, parse_hundredths }
@@ -23,6 +23,12 @@ const mineral_keys: List<Text> = ["feed_percent", "breakage_per_minute"]
 const target_keys: List<Text> = ["target_um", "target_residue_percent"]
 
 pub fn read(text: Str) -> Plant {
+  claim if succeeds {
+    every at, mineral in result.minerals {
+      is_least_percent(mineral.least_percent, result.recipes, at)
+    }
+  }
+
   all = sections.parse(text)
   if all.first_where(section => not has_known_heading(section)) is some(unknown) {
     fail unknown.mistake("should be [circuit], [mineral NAME] or [recipe NAME]")
@@ -47,7 +53,7 @@ pub fn read(text: Str) -> Plant {
     recipes: recipes.map(((section, shares)) => {
       Recipe { name: section.name, minerals: shares, target: read_target(section, circuit, sieves) }
     }),
-  }
+  }.with_least_percents()
 }
 
 // `line` is where another file asks for it, if one does.

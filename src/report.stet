@@ -2,7 +2,7 @@
 import unicode { Align }
 import ./batch { Batch }
 import ./blend { Blend }
-import ./changeover { Changeover, Stage, Tolerance }
+import ./changeover { Changeover, Stage, Tolerance, limit_on }
 import ./circuit { Reading }
 import ./order { Outcome, Warning }
 import ./plan { NoRate, Plan }
@@ -100,7 +100,7 @@ pub fn of_change(
   title = "Changing from {stage(from)} to {stage(to)}\n"
   var rows: List<List<Text>> = [
     ["Mixed output", mixed_output(change)],
-    ["Tolerance", "±{plain(tolerance)} on each mineral's percentage"],
+    ["Tolerance", tolerances(plant, to.recipe, tolerance)],
     ["Before", end_of_stage(plant, from.recipe, change.before)],
     ["After", end_of_stage(plant, to.recipe, change.after)],
   ]
@@ -124,6 +124,18 @@ pub fn of_change(
 }
 
 fn stage(feed: Stage) -> Text { "{feed.recipe.name} at {plain(feed.rate)} t/h" }
+
+fn tolerances(plant: Plant, recipe: Recipe, tolerance: Tolerance) -> Text {
+  var text = "±{plain(tolerance)} on each mineral's percentage"
+  for at, mineral in plant.minerals {
+    limit = limit_on(mineral, recipe.minerals.percents[at], tolerance)
+    if limit.units < tolerance.units * 10 {
+      text.add(", ±{limit.text().without_trailing_zeros()} on {mineral.name}'s")
+    }
+  }
+
+  text
+}
 
 fn mixed_output(change: Changeover) -> Text {
   mixed = change.mixed else return "can't tell, since the output doesn't settle on both recipes"

@@ -104,7 +104,7 @@ pub fn Sketch.plant(self) -> Plant {
     return_seconds: 1 + 20 * @delay,
     minerals: @minerals[..mineral_count].map(sketch => sketch.mineral(sieve_count)),
     recipes: [Recipe { name: "any", minerals: by_weight(@recipe[..mineral_count]), target }],
-  }
+  }.with_least_percents()
 }
 
 // The example that comes with the program. It has three minerals and six sieves.
