@@ -825,6 +825,29 @@ test "output is mixed for just as long as a mineral is outside its limit" (
   })
 }
 
+test "a comment ends with its line, however that ends, in both files" with scenarios {
+  report = """
+    Order         Feed, t/h             Time  Good, t  Mixed, t  Coarse, t  kWh/good t
+    1 wall            13.70       58 min 5 s     5.00      6.17       0.00       17.41
+    2 floor tile       7.10  1 h 28 min 36 s     3.00      7.52       0.00       44.27
+    3 wall            11.00      54 min 22 s     2.00      7.95       0.00       40.75
+    4 wall            65.30  2 h 38 min 57 s     0.19     71.34      98.68     1247.82
+    total                 -              6 h    10.20     92.99      98.68       52.95
+
+    Mineral   Fed, t  Good, t  Off spec, t  In circuit, t
+    clay     162.218    7.269      152.982          1.967
+    sand      44.486    2.929       38.688          2.870
+
+    Order 4: return line overflows after 3 min
+    Order 4: not filled
+
+    """
+  plant = two_bodies_file.replace("seconds = 120\n", "seconds = 120  # measured\r")
+  orders = "wall = 5 at 13.7  # Monday\rfloor tile = 3 at 7.1  # Tuesday\u{2028}"
+    + "wall = 2 at 11\r\nwall = 2 at 65.3\r"
+  expect_plan(plant, orders, "--hours 6", CommandResult { exit_code: 1, stdout: report })
+}
+
 test "plan names only the first order that no rate can be recommended for" with scenarios {
   expect_plan(
     two_bodies_file.replace("0.2 0.12 0.08", "0 0.12 0.08") + floor_target,
