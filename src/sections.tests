@@ -32,3 +32,40 @@ test "a key that's missing or unknown is a mistake" {
     message: "b: expected one of c, d",
   }
 }
+
+table Ending          | text: Str {
+  lf                  | "\n"
+  cr                  | "\r"
+  cr_lf               | "\r\n"
+  vertical_tab        | "\u{b}"
+  form_feed           | "\u{c}"
+  next_line           | "\u{85}"
+  line_separator      | "\u{2028}"
+  paragraph_separator | "\u{2029}"
+}
+
+// The last comment has characters that share bytes with an ending, and some other controls.
+table Remark | text: Str {
+  absent     | ""
+  bare       | "#"
+  odd        | " # a = 1 Å … \t\u{1c}\u{1e}\u{84}\u{2027} b = 2"
+}
+
+data Line { is_blank: Bool, remark: Remark, ending: Ending }
+
+test "each line is read once, with its own number, however it ends" (lines: List<Line>) {
+  var text = "", written = List<(Int, Text)>(), number = 0
+  for line in lines {
+    content = if line.is_blank { "" } else { "key = {number}" }
+    whole = "{content}{line.remark.text}{line.ending.text}"
+
+    // An LF straight after a CR is the rest of that ending.
+    if not (whole == "\n" and text.ends_with("\r")) { number += 1 }
+    if not line.is_blank { written.push((number, content)) }
+    text.add(whole)
+  }
+
+  var seen = List<(Int, Text)>()
+  each_line(text + "last", (line, content) => seen.push((line, content)))
+  expect seen == written + [(number + 1, "last")]
+}
