@@ -15,6 +15,7 @@ None.
 8. Over a whole plan, each mineral's feed equals its good, off-spec and remaining mass.
 9. A rate that's recommended with a margin is at least that far under the highest one.
 10. An order with its own rate runs at exactly that rate, whatever the margin.
+11. Nothing on a later line is taken as part of a comment.
 
 ## Other rules
 - A load is "still growing" if it ends more than 0.01% (plus a milligram, for rounding) above any

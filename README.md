@@ -107,6 +107,8 @@ the highest one passed. A slower feed takes longer to settle, so a wide margin m
 ## The plant file
 Copy [examples/tile-works.txt](examples/tile-works.txt), and put in your own figures. Write decimals
 with a point. Every list runs from coarse to fine, and the pan is what passes all the sieves.
+A comment runs from `#` to the end of its line. A line ends at LF, CR, CR LF (counted once), U+000B,
+U+000C, U+0085, U+2028 or U+2029, and the line numbers in messages count these.
 
 - `[circuit]` has the sieve sizes, the mill, the return and the target. The example explains each line.
 - `[mineral NAME]` has `feed_percent`, for each sieve and the pan, and `breakage_per_minute`, each

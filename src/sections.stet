@@ -8,9 +8,15 @@ pub data Entry { line: Int, key: Text, value: Text }
 // `name` is empty if the heading has only one word.
 pub data Section { line: Int, kind: Text, name: Text, entries: List<Entry> = [] }
 
+// What ends a line, besides LF. CR LF comes before CR, so that it counts once.
+const line_endings: List<Text> = ["\r\n", "\r", "\u{b}", "\u{c}", "\u{85}", "\u{2028}", "\u{2029}"]
+
 // Passes on each line that says something, with its number. Its words are one space apart.
 pub fn each_line(text: Str, handle: fn(Int, Str) fails Mistake) {
-  for index, raw in text.trim_prefix("\u{feff}").lines() {
+  var plain = copy text.trim_prefix("\u{feff}")
+  for ending in line_endings { plain = plain.replace(ending, "\n") }
+
+  for index, raw in plain.lines() {
     line = index + 1
     content = raw.cut('#').0.words().list().join(" ")
     if content.is_empty() { continue }
