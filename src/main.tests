@@ -706,6 +706,24 @@ test "plan takes a margin off the recommended rates, and not off an order's own"
   expect_plan(two_bodies_file, orders, "--hours 12 --margin 3", CommandResult { stdout: report })
 }
 
+test "plan doesn't feed faster just because it has more time" with scenarios {
+  set_time_limit(120s)
+  report = """
+    Order   Feed, t/h             Time  Good, t  Mixed, t  Coarse, t  kWh/good t
+    1 wall      28.95  9 h 31 min 20 s    40.01    226.21       0.00       21.42
+    total           -  9 h 31 min 20 s    40.01    226.21       0.00       21.42
+
+    Mineral   Fed, t  Good, t  Off spec, t  In circuit, t
+    clay     220.535   32.185      185.311          3.039
+    sand      55.134    7.823       40.903          6.407
+
+    """
+
+  // Neither the target nor the return line limits this plant's rate.
+  plant = two_bodies_file.replace("cut_um = 250", "cut_um = 63").replace("return_capacity", "#")
+  expect_plan(plant, "wall = 40\n", "--hours 168", CommandResult { stdout: report })
+}
+
 test "plan has no rate if the margin leaves nothing, or one that doesn't settle" with scenarios {
   set_time_limit(120s)
 
