@@ -67,7 +67,24 @@ pub fn with_rates(plant: Plant, requests: [Request], hours: Hours, margin: Margi
 }
 
 fn recommended_rate(plant: Plant, recipe: Recipe, hours: Hours, margin: Margin) -> FeedRate? {
-  recommend.advise(plant, recipe, max(hours, least_hours_to_recommend), margin).best?.rate
+  spec usual = rate_from_runs(plant, recipe, 100, margin)
+  spec longest = rate_from_runs(plant, recipe, max(hours, 100), margin)
+
+  // More time never raises the rate above the one from runs of 100 hours.
+  claim if result is some(rate) and usual is some(cap) { rate <= cap }
+
+  // It's one of the two, and only if the longer runs allow as much.
+  claim if longest is some(highest) {
+    result is some(rate) and rate <= highest and (rate == highest or rate == usual)
+  } else {
+    result is none
+  }
+
+  rate_from_runs(plant, recipe, max(hours, least_hours_to_recommend), margin)
+}
+
+fn rate_from_runs(plant: Plant, recipe: Recipe, hours: Hours, margin: Margin) -> FeedRate? {
+  recommend.advise(plant, recipe, hours, margin).best?.rate
 }
 
 // One second of an order's feed. It's none if that can't be worked out.
