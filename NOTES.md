@@ -16,6 +16,7 @@ None.
 9. A rate that's recommended with a margin is at least that far under the highest one.
 10. An order with its own rate runs at exactly that rate, whatever the margin.
 11. Nothing on a later line is taken as part of a comment.
+12. More time never raises an order's rate above the one from runs of 100 h.
 
 ## Other rules
 - A load is "still growing" if it ends more than 0.01% (plus a milligram, for rounding) above any
@@ -57,8 +58,8 @@ None.
 - An order is `RECIPE = TONS` or `RECIPE = TONS at RATE`, for 0.01 to 1,000,000 t. The whole orders file
   is checked before anything is run, and one with no orders is refused.
 - An order without a rate gets `recommend`'s with the same margin, from runs of 100 hours, or of
-  `--hours` if that's more. If there's none, the plan isn't run, even if the time would have been up
-  before that order.
+  `--hours` if that's more, but no higher than runs of 100 hours give, if they give one. If the longer
+  runs give none, the plan isn't run, even if the time would have been up before that order.
 - `plan` judges each second's product whole, against the order being fed: mixed if any mineral is off the
   recipe by more than its limit, or else coarse if it misses the recipe's target, or else good.
 - An order keeps the whole second that fills it, and the next starts on the circuit as it was left.

@@ -62,7 +62,8 @@ With `--hours 168`, which is the time available for all of them, the plan is:
     sand       749.916   674.737       70.404          4.775
 
 An order without a rate gets the one that `recommend` gives, from runs of 100 hours, or of `--hours` if
-that's more. If there's none, that's all that `plan` says. The circuit starts empty, and each order
+that's more. If there's none, that's all that `plan` says. Longer runs can lower the rate, but it's never
+higher than the one from runs of 100 hours, if they give one. The circuit starts empty, and each order
 takes it over as the last one left it.
 
 Each second's product is *mixed* if any mineral is off the order's recipe by more than its limit,
@@ -152,8 +153,9 @@ finer rules.
   found without it. It gives none only if that's less than 0.01 t/h, or fails its own run. A margin of 0
   changes nothing.
 - **An order's own rate** is the one that it's fed at, whatever the margin. Any other order gets the rate
-  that the plan found for its recipe. That this is `recommend`'s rate, with the same margin and from runs
-  of the right length, is only tested.
+  that the plan found for its recipe. With over 100 hours, that's the lower of those from runs of that
+  length and of 100 hours, if both give one. That each of these is `recommend`'s rate, with the same
+  margin, is only tested.
 - **A batch** is called done exactly when its residue on the target's sieve is within its recipe's target.
 - **Each mineral's limit** is as given above, with the least percentage taken from all the file's recipes.
   Good or clean product has at least nine tenths of each ingredient that's under 5% of its recipe.

@@ -8,8 +8,9 @@ import ./plant { FeedRate, Hours, Plant, Recipe, mass_per_second }
 import ./recommend { Margin }
 import ./units { Mass }
 
-// A short plan still needs rates that can be kept up.
-const least_hours_to_recommend = 100
+// The length of the runs that a plan's rates come from. A short plan still needs rates that can be
+// kept up. In a long one, rates near the runaway limit would settle too, but they waste far more.
+const usual_hours = 100
 
 pub data NoRate { recipe: Text }
 
@@ -19,8 +20,8 @@ pub data Balance { fed: Mass, good: Mass, off_spec: Mass, in_circuit: Mass }
 // An Outcome for each order, and a Balance for each of the plant's minerals.
 pub data Plan { outcomes: List<Outcome>, balances: List<Balance> }
 
-// Gives a recommended rate to each order that has none. A search takes seconds, so each recipe gets
-// only one.
+// Gives a recommended rate to each order that has none. That takes seconds, so it's done only once
+// for each recipe.
 pub fn with_rates(plant: Plant, requests: [Request], hours: Hours, margin: Margin) -> List<Order> {
   // An order keeps all that was written for it, whatever the margin.
   claim if succeeds {
@@ -80,7 +81,9 @@ fn recommended_rate(plant: Plant, recipe: Recipe, hours: Hours, margin: Margin) 
     result is none
   }
 
-  rate_from_runs(plant, recipe, max(hours, least_hours_to_recommend), margin)
+  if hours <= usual_hours { return rate_from_runs(plant, recipe, usual_hours, margin) }
+  rate = try rate_from_runs(plant, recipe, hours, margin)
+  min(rate, rate_from_runs(plant, recipe, usual_hours, margin) else rate)
 }
 
 fn rate_from_runs(plant: Plant, recipe: Recipe, hours: Hours, margin: Margin) -> FeedRate? {
