@@ -1,0 +1,42 @@
+#!/bin/sh
+# Checks that minerals which aren't fed cost the built program, $PROGRAM, next to no time.
+set -eu
+
+# Prints a plant with 12 sieves and this many minerals. Its six recipes use only the first three.
+plant() {
+  awk -v minerals="$1" 'BEGIN {
+    n = split("4000 2000 1000 710 500 355 250 180 125 90 63 45", um)
+    printf "[circuit]\nsieves_um ="; for (i = 1; i <= n; i++) printf " %s", um[i]
+    print "\nholdup_t = 20\npower_kw = 600\ncut_um = 125\nreturn_seconds = 300"
+    print "target_um = 63\ntarget_residue_percent = 8"
+    for (m = 1; m <= minerals; m++) {
+      print "[mineral m" m "]\nfeed_percent = 8 8 8 8 8 8 8 8 8 8 8 8 4"
+      printf "breakage_per_minute ="; for (i = 1; i <= n; i++) printf " %.2f", 0.05 + m / 20
+      for (i = 1; i <= n; i++) {
+        printf "\nsplit %s =", um[i]; for (j = i; j < n; j++) printf " 8"; printf " %d", 100 - 8 * (n - i)
+      }
+      print ""
+    }
+    for (r = 1; r <= 6; r++) print "[recipe r" r "]\nm1 = " 25 + 5 * r "\nm2 = " 55 - 5 * r "\nm3 = 20"
+  }'
+}
+
+# Runs a command on both plants. `many` may take twice as long as `few`, and a few seconds for noise.
+expect_as_quick() {
+  started=$(date +%s)
+  few_code=0
+  "$PROGRAM" few "$@" > few.out || few_code=$?
+  allowed=$((2 * ($(date +%s) - started) + 5))
+  many_code=0
+  timeout "$allowed" "$PROGRAM" many "$@" > many.out || many_code=$?
+  if [ "$few_code" -gt 1 ] || [ "$many_code" != "$few_code" ]; then
+    echo "$*: exit codes $few_code and $many_code, where 124 means that it took over $allowed s"
+    exit 1
+  fi
+}
+
+plant 3 > few
+plant 20 > many
+echo 'r1 = 300' > orders
+expect_as_quick plan orders --hours 168
+test "$(head -n 3 few.out)" = "$(head -n 3 many.out)"
