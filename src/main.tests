@@ -895,6 +895,73 @@ test "plan lists unused minerals, and warns of a runaway that never began" with 
   expect_plan(small_file, orders, "--hours 1", CommandResult { exit_code: 1, stdout: report })
 }
 
+// A copy of sand under another name.
+fn spare_mineral(name: Str) -> Text {
+  sand = two_bodies_file.cut_text("[mineral sand]").1 else panic("it has sand")
+  "[mineral {name}]{sand.cut('[').0}"
+}
+
+test "minerals that aren't fed keep their rows and columns, in the file's order" with scenarios {
+  plant = two_bodies_file
+    .replace("[mineral clay]", spare_mineral("first") + "[mineral clay]")
+    .replace("[mineral sand]", spare_mineral("middle") + "[mineral sand]")
+    .replace("[recipe wall]", spare_mineral("last") + "[recipe other]\nmiddle = 100\n[recipe wall]")
+  shares = """
+    Product, %       first       clay  middle       sand   last
+    at the change     0.00      80.00    0.00      20.00   0.00
+    after 15 min      0.00      62.49    0.00      37.51   0.00
+    after 30 min      0.00      54.71    0.00      45.29   0.00
+    after 1 h         0.00      50.67    0.00      49.33   0.00
+    after 1 h 5 min   0.00      50.48    0.00      49.52   0.00
+    new recipe        0.00      50.00    0.00      50.00   0.00
+    off it for       0 min  1 h 4 min   0 min  1 h 4 min  0 min
+
+    """
+  balances = """
+    Mineral  Fed, t  Good, t  Off spec, t  In circuit, t
+    first     0.000    0.000        0.000          0.000
+    clay     41.742   25.262       14.956          1.523
+    middle    0.000    0.000        0.000          0.000
+    sand     17.177   10.240        6.375          0.563
+    last      0.000    0.000        0.000          0.000
+
+    """
+  with_plant(plant, () => {
+    change = run_command("plant change wall 'floor tile' --rate 14 --new-rate 7 --hours 10")
+    expect change.stdout.ends_with(shares)
+
+    write_file("orders", "wall = 20 at 13.7\nfloor tile = 10.5 at 7.1\nwall = 5 at 13.7\n")
+    expect run_command("plant plan orders").stdout.ends_with(balances)
+
+    write_file("without", two_bodies_file)
+    for command in ["batch wall", "run wall --rate 14 --hours 2", "recommend wall --hours 2"] {
+      expect run_command("plant {command}") == run_command("without {command}")
+    }
+  })
+}
+
+test "plan has a row for each of 60 spare minerals, beside recommended rates" with scenarios {
+  set_time_limit(120s)
+  var plant = copy two_bodies_file, report = """
+    Order         Feed, t/h             Time  Good, t  Mixed, t  Coarse, t  kWh/good t
+    1 wall            28.54  1 h 36 min 38 s    30.00     13.60       0.00        4.83
+    2 floor tile      11.10  1 h 54 min 40 s    10.00      5.90       5.57       17.20
+    total                 -  3 h 31 min 18 s    40.01     19.50       5.57        7.92
+
+    Mineral  Fed, t  Good, t  Off spec, t  In circuit, t
+    clay     47.379   29.028       17.478          0.873
+    sand     19.800   10.978        7.591          1.231
+
+    """
+  for number in 1..=60 {
+    name = "spare{number}"
+    plant.add(spare_mineral(name))
+    report.add("{name.pad_end(7)}   0.000    0.000        0.000          0.000\n")
+  }
+
+  expect_plan(plant, "wall = 30\nfloor tile = 10\n", "", CommandResult { stdout: report })
+}
+
 test "plan exits with 1 for a warning, even if every order is filled" with scenarios {
   with_plant(small_file, () => {
     write_file("orders", "softest = 1 at 10\nsoftest = 0.01 at 40")

@@ -40,3 +40,26 @@ plant 20 > many
 echo 'r1 = 300' > orders
 expect_as_quick plan orders --hours 168
 test "$(head -n 3 few.out)" = "$(head -n 3 many.out)"
+
+# Every command, beside 997 minerals that are in no recipe, or only in one that isn't being run.
+plant 1000 > many
+awk 'BEGIN { print "[recipe all]"; for (m = 1; m <= 500; m++) print "m" m " = 0.2" }' >> many
+expect_as_quick run r1 --rate 20 --hours 300
+expect_as_quick recommend r1 --hours 20
+expect_as_quick change r1 r6 --rate 20
+printf 'r1 = 1000 at 10\nr2 = 1000 at 10\n' > orders
+expect_as_quick plan orders --hours 300
+yes 'r1 = 0.01 at 10' | head -n 100000 > orders
+expect_as_quick plan orders
+
+# The search for one order's rate doesn't pay for the minerals of the next.
+printf '[recipe all]\nm1 = 100\n' >> few
+printf 'r1 = 0.01\nall = 0.01 at 10\n' > orders
+expect_as_quick plan orders --hours 1
+
+# This batch takes all its time, since m1 never breaks.
+for file in few many; do
+  awk '/^breakage/ && !done++ { for (i = 3; i <= NF; i++) $i = 0 } { print }' "$file" > changed
+  mv changed "$file"
+done
+expect_as_quick batch r1 --hours 300
