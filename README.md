@@ -119,6 +119,8 @@ U+000C, U+0085, U+2028 or U+2029, and the line numbers in messages count these.
 - `[recipe NAME]` has each mineral's percentage of the feed. It may also have its own `target_um`,
   `target_residue_percent` or both, which replace the circuit's for that recipe in every command.
 
+List as many minerals as you like. A command only simulates those in the recipes that it runs.
+
 ## The model
 Each second, fresh feed and returned material enter a well-mixed mill, and whatever is over its holdup
 goes to the sieve. That sends back all that's coarser than the cut, and the bypass share of the rest.
@@ -139,6 +141,7 @@ finer rules.
 - **Nothing gets coarser.** Grinding never adds to what would stay on any sieve, and discharging and
   returning material leave it in its size class. So no run or batch ends with more of a mineral above a
   sieve's size than it began with and was fed.
+- **Leaving out unfed minerals** keeps each one that the recipes have, with its figures and percentages.
 - **A list of sieves** is accepted exactly when it isn't empty and strictly falls.
 - **A run's readings,** one for each minute, match the simulation: the returned load at the end of that
   minute, its peak during the minute, and the product made in it.
@@ -191,6 +194,7 @@ finer rules.
 - That the search finds a rate, that no higher one is good, and that a batch stops at the first
   second that it could.
 - That an order stops at the first second that fills it.
+- That leaving out the minerals that aren't fed changes no figure, and that they cost next to no time.
 - Reading the files and the command line, including which target each recipe gets.
 - The exit code, and every figure as it's printed, including energy and a plan's totals.
 

@@ -4,7 +4,7 @@ import io
 import system
 import ./batch
 import ./changeover { Stage, Tolerance }
-import ./orders_file
+import ./orders_file { Request }
 import ./plan
 import ./plant { FeedRate, Hours, Plant, Recipe }
 import ./plant_file { find_recipe }
@@ -78,42 +78,53 @@ Switch is cli.Cli {
 // that a plan won't work.
 data Answer { report: Text, is_found: Bool }
 
-fn answer(plant: Plant, command: Command, hours: Hours) -> Answer {
+// `works` is all that the file describes, and each command runs just the part that it needs.
+fn answer(works: Plant, command: Command, hours: Hours) -> Answer {
   match command {
     :batch(name) => {
-      recipe = find_recipe(plant, name)
+      plant = works.only([find_recipe(works, name)])
+      recipe = plant.recipes[0]
       ground = batch.grind(plant, recipe, hours)
       Answer { report: report.of_batch(plant, recipe, ground), is_found: ground.is_done }
     }
     :run(name, feed) => {
-      recipe = find_recipe(plant, name)
+      plant = works.only([find_recipe(works, name)])
+      recipe = plant.recipes[0]
       run = trial.from_empty(plant, recipe, feed.rate.value(), hours)
       Answer { report: report.of_run(plant, recipe, run), is_found: true }
     }
     :recommend(name, caution) => {
-      recipe = find_recipe(plant, name)
+      plant = works.only([find_recipe(works, name)])
+      recipe = plant.recipes[0]
       advice = recommend.advise(plant, recipe, hours, caution.margin.value())
       is_found = advice.best is not none
       Answer { report: report.of_advice(plant, recipe, hours, advice), is_found }
     }
     :change(old_name, new_name, switch) => {
       new_rate = switch.new_rate else switch.rate
-      from = Stage { recipe: find_recipe(plant, old_name), rate: switch.rate.value() }
-      to = Stage { recipe: find_recipe(plant, new_name), rate: new_rate.value() }
+      plant = works.only([find_recipe(works, old_name), find_recipe(works, new_name)])
+      from = Stage { recipe: plant.recipes[0], rate: switch.rate.value() }
+      to = Stage { recipe: plant.recipes[1], rate: new_rate.value() }
       tolerance = switch.tolerance.value()
       change = changeover.run(plant, from, to, tolerance, hours)
       is_found = change.mixed is not none
-      Answer { report: report.of_change(plant, from, to, tolerance, change), is_found }
+      Answer { report: report.of_change(works, plant, from, to, tolerance, change), is_found }
     }
     :plan(file, planning) => {
-      requests = orders_file.read(io.read_text(file.path()), plant)
+      written = orders_file.read(io.read_text(file.path()), works)
+      names = Set.of(written.map(request => copy request.recipe.name))
+      plant = works.only(works.recipes.filter(recipe => names.has(recipe.name)))
+      requests = written.map(request => {
+        Request { ..request, recipe: find_recipe(plant, request.recipe.name) }
+      })
+
       orders = plan.with_rates(plant, requests, hours, planning.margin.value()) catch no_rate {
         return Answer { report: report.of_no_rate(no_rate), is_found: false }
       }
 
       planned = plan.run(plant, orders, planning.tolerance.value(), hours)
       is_found = planned.outcomes.all(outcome => outcome.warnings(plant).is_empty())
-      Answer { report: report.of_plan(plant, planned), is_found }
+      Answer { report: report.of_plan(works, plant, planned), is_found }
     }
   }
 }

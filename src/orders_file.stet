@@ -7,7 +7,7 @@ import ./units { Hundredths }
 pub type OrderTons = Hundredths where 0.01 <= it <= 1_000_000
 
 // An order as it's written, which may leave its rate to be recommended.
-pub data Request { recipe: Recipe, tons: OrderTons, rate: FeedRate? }
+pub data Request { recipe: read Recipe, tons: OrderTons, rate: FeedRate? }
 
 pub fn read(text: Str, plant: Plant) -> List<Request> {
   var requests = List<Request>()
@@ -23,6 +23,8 @@ pub fn read(text: Str, plant: Plant) -> List<Request> {
 }
 
 fn read_request(entry: Entry, plant: Plant) -> Request {
+  from plant
+
   recipe = find_recipe(plant, entry.key, entry.line)
   match entry.value.words().list() {
     [tons] => Request { recipe, tons: tons_in(entry, tons), rate: none }

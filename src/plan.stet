@@ -87,7 +87,8 @@ fn recommended_rate(plant: Plant, recipe: Recipe, hours: Hours, margin: Margin) 
 }
 
 fn rate_from_runs(plant: Plant, recipe: Recipe, hours: Hours, margin: Margin) -> FeedRate? {
-  recommend.advise(plant, recipe, hours, margin).best?.rate
+  alone = plant.only([recipe])
+  recommend.advise(alone, alone.recipes[0], hours, margin).best?.rate
 }
 
 // One second of an order's feed. It's none if that can't be worked out.

@@ -58,9 +58,10 @@ pub fn read(text: Str) -> Plant {
 
 // `line` is where another file asks for it, if one does.
 pub fn find_recipe(plant: Plant, name: Str, line: Int? = none) -> read Recipe {
-  known = plant.recipes.map(recipe => recipe.name).join(", ")
-  plant.recipes.first_where(recipe => recipe.name == name)
-    else fail Mistake { line, message: "there's no recipe \"{name}\", only {known}" }
+  plant.recipes.first_where(recipe => recipe.name == name) else {
+    known = plant.recipes.map(recipe => recipe.name).join(", ")
+    fail Mistake { line, message: "there's no recipe \"{name}\", only {known}" }
+  }
 }
 
 fn has_known_heading(section: Section) -> Bool {

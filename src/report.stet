@@ -5,7 +5,7 @@ import ./blend { Blend }
 import ./changeover { Changeover, Stage, Tolerance, limit_on }
 import ./circuit { Reading }
 import ./order { Outcome, Warning }
-import ./plan { NoRate, Plan }
+import ./plan { Balance, NoRate, Plan }
 import ./plant { Hours, Plant, Recipe }
 import ./recommend { Advice, Attempt, Cutback }
 import ./runaway
@@ -91,6 +91,7 @@ fn how_it_ended(attempt: Attempt) -> Str {
 }
 
 pub fn of_change(
+  works: Plant,
   plant: Plant,
   from: Stage,
   to: Stage,
@@ -100,7 +101,7 @@ pub fn of_change(
   title = "Changing from {stage(from)} to {stage(to)}\n"
   var rows: List<List<Text>> = [
     ["Mixed output", mixed_output(change)],
-    ["Tolerance", tolerances(plant, to.recipe, tolerance)],
+    ["Tolerance", tolerances(works, plant, to.recipe, tolerance)],
     ["Before", end_of_stage(plant, from.recipe, change.before)],
     ["After", end_of_stage(plant, to.recipe, change.after)],
   ]
@@ -113,7 +114,7 @@ pub fn of_change(
   }
 
   if change.mixed is some(mixed) {
-    [title, facts(rows), composition(plant, to, change, mixed.minutes)].join("\n")
+    [title, facts(rows), composition(works, plant, to, change, mixed.minutes)].join("\n")
   } else {
     runs_away = change.before.verdict is :runs_away or change.after.verdict is :runs_away
     rows.push(
@@ -125,10 +126,11 @@ pub fn of_change(
 
 fn stage(feed: Stage) -> Text { "{feed.recipe.name} at {plain(feed.rate)} t/h" }
 
-fn tolerances(plant: Plant, recipe: Recipe, tolerance: Tolerance) -> Text {
+fn tolerances(works: Plant, plant: Plant, recipe: Recipe, tolerance: Tolerance) -> Text {
   var text = "±{plain(tolerance)} on each mineral's percentage"
-  for at, mineral in plant.minerals {
-    limit = limit_on(mineral, recipe.minerals.percents[at], tolerance)
+  percents = as_listed(works, plant, recipe.minerals.percents, 0)
+  for at, mineral in works.minerals {
+    limit = limit_on(mineral, percents[at], tolerance)
     if limit.units < tolerance.units * 10 {
       text.add(", ±{limit.text().without_trailing_zeros()} on {mineral.name}'s")
     }
@@ -149,39 +151,55 @@ fn end_of_stage(plant: Plant, recipe: Recipe, trial: Trial) -> Text {
 }
 
 // Each mineral's share of the product, from the change until the first clean minute.
-fn composition(plant: Plant, to: Stage, change: Changeover, mixed_minutes: Size) -> Text {
-  var rows: List<List<Text>> = [mineral_row(plant, "Product, %", at => plant.minerals[at].name)]
-  rows.push(share_row(plant, "at the change", change.before.last().product))
+fn composition(
+  works: Plant,
+  plant: Plant,
+  to: Stage,
+  change: Changeover,
+  mixed_minutes: Size,
+) -> Text {
+  var rows: List<List<Text>> = [labeled("Product, %", works.minerals.map(mineral => mineral.name))]
+  rows.push(share_row(works, plant, "at the change", change.before.last().product))
   for minutes in doubling_minutes(mixed_minutes + 1) {
     product = change.after.readings[minutes - 1].product
-    rows.push(share_row(plant, "after {duration(minutes * 60)}", product))
+    rows.push(share_row(works, plant, "after {duration(minutes * 60)}", product))
   }
 
-  rows.push(mineral_row(plant, "new recipe", at => to.recipe.minerals.percents[at].text()))
-  rows.push(mineral_row(plant, "off it for", at => duration(change.lags[at].round_up(60))))
+  goals = as_listed(works, plant, to.recipe.minerals.percents, 0)
+  rows.push(labeled("new recipe", goals.map(goal => goal.text())))
+  lags = as_listed(works, plant, change.lags, 0)
+  rows.push(labeled("off it for", lags.map(lag => duration(lag.round_up(60)))))
 
   columns(rows)
 }
 
-fn share_row(plant: Plant, label: Str, product: Blend) -> List<Text> {
-  mineral_row(plant, label, at => percent(product.mineral_total(at), product.total()))
+fn share_row(works: Plant, plant: Plant, label: Str, product: Blend) -> List<Text> {
+  masses = List.filled_by(plant.minerals.size, at => product.mineral_total(at))
+  labeled(label, as_listed(works, plant, masses, 0).map(mass => percent(mass, product.total())))
 }
 
-fn mineral_row(plant: Plant, label: Str, cell: fn(Size) -> Text) -> List<Text> {
-  var row: List<Text> = [label]
-  for at in 0..plant.minerals.size { row.push(cell(at)) }
-  row
+fn labeled(label: Str, take cells: List<Text>) -> List<Text> {
+  cells.insert(0, label)
+  cells
+}
+
+// A value for each mineral of the whole works, from those for the part of it that was run.
+fn as_listed<T: Copy>(works: Plant, plant: Plant, values: [T], unfed: T) -> List<T> {
+  works.minerals.map(listed => {
+    at = plant.minerals.find_where(mineral => mineral.name == listed.name) else return unfed
+    values[at]
+  })
 }
 
 pub fn of_no_rate(no_rate: NoRate) -> Text { "No rate can be recommended for {no_rate.recipe}\n" }
 
-pub fn of_plan(plant: Plant, plan: Plan) -> Text {
+pub fn of_plan(works: Plant, plant: Plant, plan: Plan) -> Text {
   var warnings = ""
   for at, outcome in plan.outcomes {
     for warning in outcome.warnings(plant) { warnings.add("Order {at + 1}: {wording(warning)}\n") }
   }
 
-  var parts: List<Text> = [order_table(plant, plan.outcomes), plan_balance(plant, plan)]
+  var parts: List<Text> = [order_table(plant, plan.outcomes), plan_balance(works, plant, plan)]
   if not warnings.is_empty() { parts.push(warnings) }
   parts.join("\n")
 }
@@ -222,10 +240,11 @@ fn order_row(plant: Plant, label: Str, rate: Str, outcomes: [Outcome]) -> List<T
   ]
 }
 
-fn plan_balance(plant: Plant, plan: Plan) -> Text {
+fn plan_balance(works: Plant, plant: Plant, plan: Plan) -> Text {
   var rows: List<List<Text>> = [["Mineral", "Fed, t", "Good, t", "Off spec, t", "In circuit, t"]]
-  for at, balance in plan.balances {
-    var row: List<Text> = [plant.minerals[at].name]
+  unfed = Balance { fed: 0, good: 0, off_spec: 0, in_circuit: 0 }
+  for at, balance in as_listed(works, plant, plan.balances, unfed) {
+    var row: List<Text> = [works.minerals[at].name]
     for mass in [balance.fed, balance.good, balance.off_spec, balance.in_circuit] {
       row.push(tons(mass).to_fixed(3))
     }

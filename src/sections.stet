@@ -29,15 +29,13 @@ pub fn each_line(text: Str, handle: fn(Int, Str) fails Mistake) {
 }
 
 pub fn parse(text: Str) -> List<Section> {
-  var sections = List<Section>()
+  var sections = List<Section>(), headings = Set<Text>()
   each_line(text, (line, content) => {
     if content.strip_prefix("[")?.strip_suffix("]") is some(heading) {
       (kind, name) = heading.trim().cut(' ')
       section = Section { line, kind, name: name else "" }
-      if sections.any(other => other.heading() == section.heading()) {
-        fail section.mistake("is given twice")
-      }
-
+      if headings.has(section.heading()) { fail section.mistake("is given twice") }
+      headings.add(section.heading())
       sections.push(section)
     } else {
       (key, some(value)) = content.cut('=')
