@@ -282,6 +282,34 @@ test "recommend doesn't suggest a longer run if too much never breaks" with scen
   })
 }
 
+// The small file, with each choice of the hard mineral's size classes that never break.
+fn each_patchy_file() -> Text {
+  rates = [each(2, 0), each(2, 0), each(2, 0)].map(rate => "{rate}").join(" ")
+  small_file.replace("0.25 0.25 0.25", rates)
+}
+
+test "recommend suggests a longer run just where some rate could settle on target" with scenarios {
+  set_time_limit(120s)
+
+  // Nothing settles in an hour with so slow a return line.
+  plant = each_patchy_file().replace("return_seconds = 30", "return_seconds = 3600")
+
+  // If only its last class never breaks, 60% of the hard mineral stays there.
+  recipe = each(
+    "soft = 100\ntarget_residue_percent = 0.01",
+    "soft = 50\nhard = 50\ntarget_residue_percent = 29.99",
+    "soft = 50\nhard = 50\ntarget_residue_percent = 30.01",
+    "hard = 100",
+    "hard = 100\ntarget_um = 125",
+  )
+  with_plant("{plant}\n[recipe tried]\n{recipe}", () => {
+    report = run_command("plant recommend tried --hours 1").stdout
+    can_settle = not report.contains("Runaway limit  0 t/h")
+    can_meet_target = run_command("plant batch tried --hours 1").exit_code == 0
+    expect report.contains("a longer run") == (can_settle and can_meet_target)
+  })
+}
+
 test "recommend names the target when that's what limits the rate" with scenarios {
   // The hard mineral leaves 24% at 5 t/h.
   with_plant(small_file.replace("percent = 40", "percent = 24.02"), () => {
@@ -653,6 +681,25 @@ test "change says so if no rate can settle" with scenarios {
   with_plant(two_bodies_file.replace("0.2 0.12 0.08", "0 0.12 0.08"), () => {
     expect run_command("plant change wall 'floor tile' --rate 7 --hours 10")
       == CommandResult { exit_code: 1, stdout: report }
+  })
+}
+
+test "after a runaway, change points to recommend just where that finds both rates" with scenarios {
+  set_time_limit(120s)
+  (from, to) = (each("softest", "hardest"), each("softest", "hardest"))
+  with_plant(each_patchy_file().replace("percent = 40", "percent = 100"), () => {
+    finds_both = [from, to].all(name => {
+      run_command("plant recommend {name} --hours 1").exit_code == 0
+    })
+
+    hint = if finds_both {
+      "recommend finds a rate that settles"
+    } else {
+      "no rate settles, since some coarse material never breaks"
+    }
+
+    report = run_command("plant change {from} {to} --rate 100 --hours 1").stdout
+    expect report.ends_with("\nHint          {hint}\n")
   })
 }
 

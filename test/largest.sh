@@ -60,6 +60,18 @@ expect 1 'never breaks' huge recommend flint --hours 1000
 expect 0 'Recommended' huge recommend chalk --hours 1000
 expect 0 'Margin         50% under' huge recommend chalk --hours 1000 --margin 50
 
+# A longer run is suggested for as long as there is one. The other hints don't depend on the time.
+for command in 'recommend chalk' 'change chalk chalk --rate 0.01'; do
+  expect 1 'a longer run (--hours) may settle' slow $command --hours 999
+  expect 1 'load still growing' slow $command --hours 1000
+  if grep Hint out; then
+    echo "$command: expected no hint at 1000 h"
+    exit 1
+  fi
+done
+expect 1 'recommend finds a rate that settles' slow change chalk chalk --rate 1000 --hours 1000
+expect 1 'no rate settles' slow change flint chalk --rate 0.01 --hours 1000
+
 # The largest order, at the highest rate for the longest time, and then a great many small ones.
 echo 'flint = 1000000 at 1000' > orders
 expect 1 'flint    1000000.000    0.000        0.000    1000000.000' huge plan orders --hours 1000
