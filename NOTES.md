@@ -44,7 +44,9 @@ None.
 - `run` exits with 0 even for a runaway, since that's its answer.
 - `recommend` steps down from the runaway limit by 10% at a time, and then narrows to 0.01 t/h. If no
   step is good, it tries the slowest rate that settles. It can still find nothing if the run is so
-  short that no step settles, and then suggests a longer one.
+  short that no step settles.
+- With no rate to give, `recommend` suggests a longer run if a rate that it tried hadn't settled. It doesn't
+  at 1,000 h, or if endless grinding would leave more than the recipe's target. Exactly the target meets it.
 - `--margin N`, from 0 to 50, takes N percent off the highest rate, and rounds down to 0.01 t/h. It's 0
   unless it's given. If that leaves less than 0.01 t/h, the report is the usual one for no rate.
 - The lowered rate gets a run of its own, which has to be steady, on target and within the return line's
@@ -54,6 +56,9 @@ None.
   every mineral's share of each second's product stays within its limit for the new recipe, whatever
   its fineness. Times are rounded up to a minute. Before is judged by the old recipe's target, and After
   by the new one's.
+- With no time to give, `change` hints that no rate settles if either recipe's runaway limit is 0. Otherwise
+  it points to `recommend` if either runs away, or else suggests a longer run, except at 1,000 h. The
+  targets play no part in that, since the mixed output doesn't depend on them.
 - The Tolerance row in `change` gives the limits for the new recipe, even of minerals that neither has.
 - An order is `RECIPE = TONS` or `RECIPE = TONS at RATE`, for 0.01 to 1,000,000 t. The whole orders file
   is checked before anything is run, and one with no orders is refused.

@@ -195,6 +195,7 @@ finer rules.
   second that it could.
 - That an order stops at the first second that fills it.
 - That leaving out the minerals that aren't fed changes no figure, and that they cost next to no time.
+- Which hint is given, and whether endless grinding would meet a target, which is compared with long batches.
 - Reading the files and the command line, including which target each recipe gets.
 - The exit code, and every figure as it's printed, including energy and a plan's totals.
 

@@ -108,7 +108,10 @@ fn answer(works: Plant, command: Command, hours: Hours) -> Answer {
       tolerance = switch.tolerance.value()
       change = changeover.run(plant, from, to, tolerance, hours)
       is_found = change.mixed is not none
-      Answer { report: report.of_change(works, plant, from, to, tolerance, change), is_found }
+      Answer {
+        report: report.of_change(works, plant, from, to, tolerance, hours, change),
+        is_found,
+      }
     }
     :plan(file, planning) => {
       written = orders_file.read(io.read_text(file.path()), works)

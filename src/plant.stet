@@ -6,7 +6,8 @@ import ./units { Hundredths, Mass, Percent, hundred_percent, ton }
 // The upper limits here keep every total of a run within a Mass.
 pub type Tons = Hundredths where 0.01 <= it <= 1000
 pub type FeedRate = Hundredths where 0.01 <= it <= 1000  // tons an hour
-pub type Hours = Int where 1 <= it <= 1000
+pub type Hours = Int where 1 <= it <= max_hours
+pub const max_hours = 1000
 
 pub type Positive = Hundredths where 0 < it
 

@@ -1,18 +1,18 @@
 // Puts results into words and tables. Floats are used here only to show them.
 import unicode { Align }
-import ./batch { Batch }
+import ./batch { Batch, can_meet_target }
 import ./blend { Blend }
 import ./changeover { Changeover, Stage, Tolerance, limit_on }
 import ./circuit { Reading }
 import ./order { Outcome, Warning }
 import ./plan { Balance, NoRate, Plan }
-import ./plant { Hours, Plant, Recipe }
+import ./plant { Hours, Plant, Recipe, max_hours }
 import ./recommend { Advice, Attempt, Cutback }
 import ./runaway
 import ./trial { Trial }
 import ./units { Hundredths, Mass, to_float, ton }
 
-const longer_run_hint: List<Text> = ["Hint", "a longer run (--hours) may settle"]
+const longer_run_hint = "a longer run (--hours) may settle"
 
 pub fn of_batch(plant: Plant, recipe: Recipe, batch: Batch) -> Text {
   time = duration(batch.seconds)
@@ -58,7 +58,9 @@ pub fn of_advice(plant: Plant, recipe: Recipe, hours: Hours, advice: Advice) -> 
 
     rows.push(["Runaway limit", runaway_limit(plant, recipe)])
     rows.push(["Target", target(plant, recipe)])
-    if needed_more_time { rows.push(longer_run_hint) }
+    if needed_more_time and hours < max_hours and can_meet_target(plant, recipe) {
+      rows.push(["Hint", longer_run_hint])
+    }
   }
 
   title = "Feed rate for {recipe.name}, from runs of {hours} h\n"
@@ -96,6 +98,7 @@ pub fn of_change(
   from: Stage,
   to: Stage,
   tolerance: Tolerance,
+  hours: Hours,
   change: Changeover,
 ) -> Text {
   title = "Changing from {stage(from)} to {stage(to)}\n"
@@ -116,10 +119,14 @@ pub fn of_change(
   if change.mixed is some(mixed) {
     [title, facts(rows), composition(works, plant, to, change, mixed.minutes)].join("\n")
   } else {
-    runs_away = change.before.verdict is :runs_away or change.after.verdict is :runs_away
-    rows.push(
-      if runs_away { ["Hint", "recommend finds a rate that settles"] } else { longer_run_hint }
-    )
+    if [from, to].any(feed => runaway.limit(plant, feed.recipe) == 0.0) {
+      rows.push(["Hint", "no rate settles, since some coarse material never breaks"])
+    } else if change.before.verdict is :runs_away or change.after.verdict is :runs_away {
+      rows.push(["Hint", "recommend finds a rate that settles"])
+    } else if hours < max_hours {
+      rows.push(["Hint", longer_run_hint])
+    }
+
     [title, facts(rows)].join("\n")
   }
 }
