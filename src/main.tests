@@ -1,7 +1,8 @@
 // These tests run the real main on a simulated machine, where "plant" is the samples' small file.
 import server/scenarios { CommandResult, run_command, start_command, write_file }
 import ./samples {
-  Small, blue_file, floor_target, small_file, tile_works_file, trickle_file, two_bodies_file,
+  Small, blue_file, floor_target, navy_file, small_file, spare_mineral, tile_works_file,
+  trickle_file, two_bodies_file,
 }
 import ./units { Percent, to_float }
 
@@ -29,6 +30,28 @@ test "batch gives the time, the energy and the fineness" with scenarios {
     """
   with_plant(small_file, () => {
     expect run_command("plant batch even") == CommandResult { stdout: report }
+  })
+}
+
+test "batch gives the fineness that it got to when the time is up" with scenarios {
+  report = """
+    Batch of 2 t of blue
+
+    Target         at most 5% over 63 µm
+    Grinding time  target not reached in 1 h
+    Energy         45.00 kWh/t
+
+    Residue, % over  250 µm  125 µm  63 µm
+    stain              0.00    0.07  44.14
+    clay               0.00    0.00   0.00
+    sand               0.00    0.07  44.14
+    all together       0.00    0.01   9.00
+
+    """
+  plant = navy_file.replace("0.12 0.08", "0.12 0").replace("= 26", "= 5")
+  with_plant(plant, () => {
+    expect run_command("plant batch blue --hours 1")
+      == CommandResult { exit_code: 1, stdout: report }
   })
 }
 
@@ -111,12 +134,84 @@ test "run gives each of the tile works' three minerals its own figures" with sce
   })
 }
 
+test "run leaves out a mineral that's listed first but isn't fed" with scenarios {
+  report = """
+    Feeding wall at 13.7 t/h for 6 h, from empty
+
+    At the end     steady
+    Runaway limit  120.00 t/h
+    Returned load  2.58 t/h, 19% of the feed
+    Product        13.70 t/h
+    Residue        17.08%, which meets the target
+    Target         at most 26% over 63 µm
+    Grinding time  8.8 min
+    Energy         6.57 kWh/t
+
+    Residue, % over  250 µm  125 µm  63 µm
+    clay               0.00    4.60  10.06
+    sand               0.00   24.86  45.16
+    all together       0.00    8.65  17.08
+
+    Mineral  Fed, t  In mill, t  Returning, t  Product, t  Grinding time
+    clay     65.760       1.486         0.038      64.236        8.1 min
+    sand     16.440       0.514         0.048      15.878       11.3 min
+
+    After   Returned, t/h  Product, t/h  Residue, %
+    15 min           2.15         13.49       16.22
+    30 min           2.54         13.69       16.83
+    1 h              2.58         13.70       17.08
+    2 h              2.58         13.70       17.08
+    4 h              2.58         13.70       17.08
+    6 h              2.58         13.70       17.08
+
+    """
+  with_plant(navy_file, () => {
+    expect run_command("plant run wall --rate 13.7 --hours 6") == CommandResult { stdout: report }
+  })
+}
+
 test "run says when a runaway overflows the return line" with scenarios {
   with_plant(small_file, () => {
     report = run_command("plant run hardest --rate 12 --hours 1").stdout
     expect report.contains("At the end     runs away\nRunaway limit  10.00 t/h\n")
     expect report.contains("Return line    overflows after 12 min\n")
     expect report.contains("Grinding time  -\n")
+  })
+}
+
+test "run reports a runaway in full, against the recipe's own target" with scenarios {
+  report = """
+    Feeding floor tile at 65.3 t/h for 2 h, from empty
+
+    At the end     runs away
+    Runaway limit  61.94 t/h
+    Returned load  418.50 t/h, 641% of the feed
+    Return line    overflows after 4 min
+    Product        60.54 t/h
+    Residue        34.33%, which misses the target
+    Target         at most 8.5% over 125 µm
+    Grinding time  -
+    Energy         1.49 kWh/t
+
+    Residue, % over  250 µm  125 µm  63 µm
+    clay               0.00   22.54  37.93
+    sand               0.00   47.73  70.05
+    all together       0.00   34.33  52.96
+
+    Mineral  Fed, t  In mill, t  Returning, t  Product, t  Grinding time
+    clay     65.300       0.334         1.605      63.361              -
+    sand     65.300       1.666        12.345      51.289              -
+
+    After   Returned, t/h  Product, t/h  Residue, %
+    15 min          85.95         55.10       29.32
+    30 min         152.92         57.23       31.48
+    1 h            257.62         59.08       33.13
+    2 h            418.50         60.54       34.33
+
+    """
+  with_plant(two_bodies_file + floor_target, () => {
+    expect run_command("plant run 'floor tile' --rate 65.3 --hours 2")
+      == CommandResult { stdout: report }
   })
 }
 
@@ -556,6 +651,44 @@ test "recommend says why it refuses a lowered rate, and suggests a longer run" w
   })
 }
 
+test "a lowered rate that hasn't settled gets a hint, though the search found a rate"
+    with scenarios {
+  report = """
+    Feed rate for floor tile, from runs of 3 h
+
+    Recommended    none of the rates tried
+    Margin         50% under 11.10 t/h is 5.55 t/h: not yet settled
+    Runaway limit  61.94 t/h
+    Target         at most 26% over 63 µm
+    Hint           a longer run (--hours) may settle
+
+    Feed, t/h  Returned, t/h  Residue, %  At the end
+        61.94         456.56       53.34  runs away
+        55.74         304.02       52.51  load still growing
+        50.16         195.70       51.24  load still growing
+        45.14         125.64       49.56  load still growing
+        40.62          83.08       47.65  load still growing
+        36.55          57.26       45.69  load still growing
+        32.89          40.93       43.76  load still growing
+        29.60          30.08       41.87  load still growing
+        26.64          22.57       40.02  return line overflows
+        23.97          17.19       38.21  return line overflows
+        21.57          13.27       36.43  product too coarse
+        19.41          10.35       34.69  product too coarse
+        17.46           8.13       32.97  product too coarse
+        15.71           6.45       31.29  product too coarse
+        14.13           5.14       29.63  product too coarse
+        12.71           4.12       28.02  product too coarse
+        11.43           3.32       26.43  product too coarse
+        10.28           2.69       24.88  steady, and on target
+
+    """
+  with_plant(two_bodies_file, () => {
+    expect run_command("plant recommend 'floor tile' --hours 3 --margin 50")
+      == CommandResult { exit_code: 1, stdout: report }
+  })
+}
+
 test "a margin has to be a number from 0 to 50" with scenarios {
   command = each("plant recommend wall", "plant plan orders")
   with_plant(two_bodies_file, () => {
@@ -631,6 +764,24 @@ test "change lists each limit that's under the tolerance, in the file's order" w
   with_plant(plant + "[recipe navy]\nstain = 2\nsand = 5\nclay = 93", () => {
     report = run_command("plant change {options} --rate 10 --hours 1").stdout
     expect report.contains("\nTolerance     {row}\n")
+  })
+}
+
+test "change gives the limit of a mineral that neither recipe has" with scenarios {
+  report = """
+    Changing from wall at 13.7 t/h to floor tile at 65.3 t/h
+
+    Mixed output  can't tell, since the output doesn't settle on both recipes
+    Tolerance     ±0.5 on each mineral's percentage, ±0.04 on stain's
+    Before        2.58 t/h returned, residue 17.08%, which meets the target
+    After         runs away
+    Return line   overflows 3 min after the change
+    Hint          recommend finds a rate that settles
+
+    """
+  with_plant(navy_file, () => {
+    expect run_command("plant change wall 'floor tile' --rate 13.7 --new-rate 65.3 --hours 6")
+      == CommandResult { exit_code: 1, stdout: report }
   })
 }
 
@@ -1031,6 +1182,23 @@ test "a comment ends with its line, however that ends, in both files" with scena
   expect_plan(plant, orders, "--hours 6", CommandResult { exit_code: 1, stdout: report })
 }
 
+test "plan takes a stain's limit from a recipe that isn't ordered" with scenarios {
+  report = """
+    Order   Feed, t/h           Time  Good, t  Mixed, t  Coarse, t  kWh/good t
+    1 navy      13.70    58 min 43 s     5.00      6.31       0.00       17.60
+    2 wall      13.70  1 h 2 min 8 s     5.00      9.19       0.00       18.64
+    total           -       2 h 51 s    10.00     15.50       0.00       18.12
+
+    Mineral  Fed, t  Good, t  Off spec, t  In circuit, t
+    stain     0.268    0.100        0.168          0.000
+    clay     21.807    7.912       12.371          1.524
+    sand      5.519    1.992        2.964          0.562
+
+    """
+  orders = "navy = 5 at 13.7\nwall = 5 at 13.7\n"
+  expect_plan(navy_file, orders, "", CommandResult { stdout: report })
+}
+
 test "plan names only the first order that no rate can be recommended for" with scenarios {
   expect_plan(
     two_bodies_file.replace("0.2 0.12 0.08", "0 0.12 0.08") + floor_target,
@@ -1058,12 +1226,6 @@ test "plan lists unused minerals, and warns of a runaway that never began" with 
     """
   orders = "softest = 1 at 0.5\nhardest = 1 at 10"
   expect_plan(small_file, orders, "--hours 1", CommandResult { exit_code: 1, stdout: report })
-}
-
-// A copy of sand under another name.
-fn spare_mineral(name: Str) -> Text {
-  sand = two_bodies_file.cut_text("[mineral sand]").1 else panic("it has sand")
-  "[mineral {name}]{sand.cut('[').0}"
 }
 
 test "minerals that aren't fed keep their rows and columns, in the file's order" with scenarios {
@@ -1208,6 +1370,14 @@ test "every option reads a number just as the file does" with scenarios {
 test "a duplicate sieve is refused, with its line" with scenarios {
   with_plant(small_file.replace("500 125 63", "500 125 125"), () => {
     expect run_command("plant batch even") == refusal("plant:2: sieves_um: 125 is given twice")
+  })
+}
+
+test "a mistake's line number counts every kind of line ending" with scenarios {
+  plant = "# Mill 2\r\n# measured in May\r"
+    + two_bodies_file.replace("]\nsieves_um = 250 125 63", "]\u{2028}sieves_um = 250 125 125")
+  with_plant(plant, () => {
+    expect run_command("plant batch wall") == refusal("plant:4: sieves_um: 125 is given twice")
   })
 }
 

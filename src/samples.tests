@@ -212,3 +212,17 @@ pub const blue_file = two_bodies_file + """
   stain = 0.4
 
   """
+
+// A copy of sand under another name.
+pub fn spare_mineral(name: Str) -> Text {
+  sand = two_bodies_file.cut_text("[mineral sand]").1 else panic("it has sand")
+  "[mineral {name}]{sand.cut('[').0}"
+}
+
+// The two bodies and two blues. Their stain is listed first, so leaving it out moves the others.
+pub const navy_file = two_bodies_file.replace(
+  "[mineral clay]",
+  spare_mineral("stain") + "[mineral clay]",
+)
+  + "[recipe blue]\nclay = 79.6\nsand = 20\nstain = 0.4\n"
+  + "[recipe navy]\nclay = 78\nsand = 20\nstain = 2\n"
