@@ -63,12 +63,3 @@ test "the returned load settles where the balance says it should" {
   expect tons(last.product.total()).is_near(20.0 / 60.0, 1e-6)
   expect last.product.residue(1) == 0
 }
-
-test "leaving out the minerals that aren't fed changes no microgram of the rest" (sketch: Sketch) {
-  works = sketch.plant()
-  plant = works.only(works.recipes)
-  var whole = Circuit.empty(works), part = Circuit.empty(plant)
-  _ = whole.run(works, works.recipes[0], 36, 10)
-  _ = part.run(plant, plant.recipes[0], 36, 10)
-  expect part.stocks == whole.stocks.filter(stock => stock.fed.sum() > 0)
-}

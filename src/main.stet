@@ -3,16 +3,17 @@ import cli
 import io
 import system
 import ./batch
-import ./changeover { Stage, Tolerance }
-import ./orders_file { Request }
+import ./changeover { Stage }
+import ./orders_file
 import ./plan
-import ./plant { FeedRate, Hours, Plant, Recipe }
-import ./plant_file { find_recipe }
+import ./plant { Hours }
+import ./plant_file
 import ./recommend
 import ./report
 import ./sections { Mistake }
 import ./trial
 import ./units { Hundredths, parse_hundredths }
+import ./works { Works }
 
 // Predicts how a mill with a returning sieve grinds a blend of minerals.
 data Options {
@@ -78,58 +79,56 @@ Switch is cli.Cli {
 // that a plan won't work.
 data Answer { report: Text, is_found: Bool }
 
-// `works` is all that the file describes, and each command runs just the part that it needs.
-fn answer(works: Plant, command: Command, hours: Hours) -> Answer {
+fn answer(works: Works, command: Command, hours: Hours) -> Answer {
   match command {
     :batch(name) => {
-      plant = works.only([find_recipe(works, name)])
-      recipe = plant.recipes[0]
+      (plant, recipe) = works.alone(works.find_recipe(name))
       ground = batch.grind(plant, recipe, hours)
       Answer { report: report.of_batch(plant, recipe, ground), is_found: ground.is_done }
     }
     :run(name, feed) => {
-      plant = works.only([find_recipe(works, name)])
-      recipe = plant.recipes[0]
+      (plant, recipe) = works.alone(works.find_recipe(name))
       run = trial.from_empty(plant, recipe, feed.rate.value(), hours)
       Answer { report: report.of_run(plant, recipe, run), is_found: true }
     }
     :recommend(name, caution) => {
-      plant = works.only([find_recipe(works, name)])
-      recipe = plant.recipes[0]
+      (plant, recipe) = works.alone(works.find_recipe(name))
       advice = recommend.advise(plant, recipe, hours, caution.margin.value())
       is_found = advice.best is not none
       Answer { report: report.of_advice(plant, recipe, hours, advice), is_found }
     }
-    :change(old_name, new_name, switch) => {
-      new_rate = switch.new_rate else switch.rate
-      plant = works.only([find_recipe(works, old_name), find_recipe(works, new_name)])
-      from = Stage { recipe: plant.recipes[0], rate: switch.rate.value() }
-      to = Stage { recipe: plant.recipes[1], rate: new_rate.value() }
-      tolerance = switch.tolerance.value()
-      change = changeover.run(plant, from, to, tolerance, hours)
-      is_found = change.mixed is not none
-      Answer {
-        report: report.of_change(works, plant, from, to, tolerance, hours, change),
-        is_found,
-      }
-    }
-    :plan(file, planning) => {
-      written = orders_file.read(io.read_text(file.path()), works)
-      names = Set.of(written.map(request => copy request.recipe.name))
-      plant = works.only(works.recipes.filter(recipe => names.has(recipe.name)))
-      requests = written.map(request => {
-        Request { ..request, recipe: find_recipe(plant, request.recipe.name) }
-      })
-
-      orders = plan.with_rates(plant, requests, hours, planning.margin.value()) catch no_rate {
-        return Answer { report: report.of_no_rate(no_rate), is_found: false }
-      }
-
-      planned = plan.run(plant, orders, planning.tolerance.value(), hours)
-      is_found = planned.outcomes.all(outcome => outcome.warnings(plant).is_empty())
-      Answer { report: report.of_plan(works, plant, planned), is_found }
-    }
+    :change(old_name, new_name, switch) => answer_change(works, old_name, new_name, switch, hours)
+    :plan(file, planning) => answer_plan(works, io.read_text(file.path()), planning, hours)
   }
+}
+
+fn answer_change(
+  works: Works,
+  old_name: Str,
+  new_name: Str,
+  switch: Switch,
+  hours: Hours,
+) -> Answer {
+  (old_id, new_id) = (works.find_recipe(old_name), works.find_recipe(new_name))
+  part = works.part([old_id, new_id])
+  from = Stage { recipe: part.recipe(old_id), rate: switch.rate.value() }
+  to = Stage { recipe: part.recipe(new_id), rate: (switch.new_rate else switch.rate).value() }
+  tolerance = switch.tolerance.value()
+  change = changeover.run(part.plant, from, to, tolerance, hours)
+  is_found = change.mixed is not none
+  Answer { report: report.of_change(part, from, to, tolerance, hours, change), is_found }
+}
+
+fn answer_plan(works: Works, orders_text: Str, planning: Planning, hours: Hours) -> Answer {
+  requests = orders_file.read(orders_text, works)
+  part = works.part(requests.map(request => request.recipe))
+  orders = plan.with_rates(part, requests, hours, planning.margin.value()) catch no_rate {
+    return Answer { report: report.of_no_rate(no_rate), is_found: false }
+  }
+
+  planned = plan.run(part.plant, orders, planning.tolerance.value(), hours)
+  is_found = planned.outcomes.all(outcome => outcome.warnings(part.plant).is_empty())
+  Answer { report: report.of_plan(part, planned), is_found }
 }
 
 fn complain(exit_code: u8, message: Str) -> u8 {
@@ -144,8 +143,8 @@ fn refuse(file: cli.File, mistake: Mistake) -> u8 {
 fn main() -> u8 {
   options = cli.read<Options>("grind") catch e { return cli.report(e) }
   text = io.read_text(options.plant.path()) catch e { return complain(2, e.unquoted()) }
-  plant = plant_file.read(text) catch mistake { return refuse(options.plant, mistake) }
-  result = answer(plant, options.command, options.hours) catch e {
+  works = plant_file.read(text) catch mistake { return refuse(options.plant, mistake) }
+  result = answer(works, options.command, options.hours) catch e {
     return match e {
       Mistake(mistake) if options.command is :plan(orders, _) => refuse(orders, mistake)
       Mistake(mistake) => refuse(options.plant, mistake)

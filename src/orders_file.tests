@@ -1,11 +1,14 @@
+import ./plant_file
 import ./samples { small_file }
 
 fn read_for(plant: Str, orders: Str) -> Text {
-  requests = read(orders, plant_file.read(plant)) catch mistake {
-    return "{mistake.line else 0}: {mistake.message}"
-  }
+  works = plant_file.read(plant)
+  requests = read(orders, works) catch mistake { return "{mistake.line else 0}: {mistake.message}" }
 
-  requests.map(it => "{it.recipe.name}, {it.tons}, {it.rate?.text() else "any"}").join("; ")
+  part = works.part(requests.map(request => request.recipe))
+  requests
+    .map(it => "{part.recipe(it.recipe).name}, {it.tons}, {it.rate?.text() else "any"}")
+    .join("; ")
 }
 
 fn reading(orders: Str) -> Text { read_for(small_file, orders) }

@@ -4,9 +4,10 @@ import ./changeover { Tolerance }
 import ./circuit { Circuit }
 import ./order { Order, Outcome, fill }
 import ./orders_file { Request }
-import ./plant { FeedRate, Hours, Plant, Recipe, mass_per_second }
+import ./plant { FeedRate, Hours, Plant, mass_per_second }
 import ./recommend { Margin }
 import ./units { Mass }
+import ./works { Part, RecipeId, Works }
 
 // The length of the runs that a plan's rates come from. A short plan still needs rates that can be
 // kept up. In a long one, rates near the runaway limit would settle too, but they waste far more.
@@ -22,54 +23,51 @@ pub data Plan { outcomes: List<Outcome>, balances: List<Balance> }
 
 // Gives a recommended rate to each order that has none. That takes seconds, so it's done only once
 // for each recipe.
-pub fn with_rates(plant: Plant, requests: [Request], hours: Hours, margin: Margin) -> List<Order> {
+pub fn with_rates(part: Part, requests: [Request], hours: Hours, margin: Margin) -> List<Order> {
   // An order keeps all that was written for it, whatever the margin.
   claim if succeeds {
     result.size == requests.size and every at, request in requests {
-      result[at].recipe == request.recipe
+      result[at].recipe == part.recipe(request.recipe)
         and result[at].tons == request.tons
         and (request.rate is none or request.rate == result[at].rate)
     }
   }
 
-  // Any other rate is the one that's recommended, with this margin, for a recipe of that name.
+  // Any other rate is the one that's recommended for its recipe, with this margin.
   claim if succeeds {
     every at, request in requests {
-      request.rate is not none or any other in requests {
-        other.recipe.name == request.recipe.name
-          and recommended_rate(plant, other.recipe, hours, margin) == result[at].rate
-      }
+      request.rate is not none
+        or recommended_rate(part.works, request.recipe, hours, margin) == result[at].rate
     }
   }
 
   claim if fails {
     any request in requests {
-      request.rate is none and recommended_rate(plant, request.recipe, hours, margin) is none
+      request.rate is none and recommended_rate(part.works, request.recipe, hours, margin) is none
     }
   }
 
-  var recommended = Map<Text, FeedRate>()
+  var recommended = Map<RecipeId, FeedRate>()
   requests.map(request => {
-    invariant every name, known in recommended {
-      any other in requests {
-        other.recipe.name == name and recommended_rate(plant, other.recipe, hours, margin) == known
-      }
+    invariant every id, known in recommended {
+      recommended_rate(part.works, id, hours, margin) == known
     }
 
-    Request { recipe, tons, rate } = request
+    Request { recipe: id, tons, rate } = request
+    recipe = part.recipe(id)
     if rate is some(given) { return Order { recipe, tons, rate: given } }
-    if not recommended.has(recipe.name) {
-      recommended[recipe.name] = recommended_rate(plant, recipe, hours, margin)
+    if not recommended.has(id) {
+      recommended[id] = recommended_rate(part.works, id, hours, margin)
         else fail NoRate { recipe: recipe.name }
     }
 
-    Order { recipe, tons, rate: recommended[recipe.name] }
+    Order { recipe, tons, rate: recommended[id] }
   })
 }
 
-fn recommended_rate(plant: Plant, recipe: Recipe, hours: Hours, margin: Margin) -> FeedRate? {
-  spec usual = rate_from_runs(plant, recipe, 100, margin)
-  spec longest = rate_from_runs(plant, recipe, max(hours, 100), margin)
+fn recommended_rate(works: Works, id: RecipeId, hours: Hours, margin: Margin) -> FeedRate? {
+  spec usual = rate_from_runs(works, id, 100, margin)
+  spec longest = rate_from_runs(works, id, max(hours, 100), margin)
 
   // More time never raises the rate above the one from runs of 100 hours.
   claim if result is some(rate) and usual is some(cap) { rate <= cap }
@@ -81,14 +79,16 @@ fn recommended_rate(plant: Plant, recipe: Recipe, hours: Hours, margin: Margin) 
     result is none
   }
 
-  if hours <= usual_hours { return rate_from_runs(plant, recipe, usual_hours, margin) }
-  rate = try rate_from_runs(plant, recipe, hours, margin)
-  min(rate, rate_from_runs(plant, recipe, usual_hours, margin) else rate)
+  if hours <= usual_hours { return rate_from_runs(works, id, usual_hours, margin) }
+  rate = try rate_from_runs(works, id, hours, margin)
+  min(rate, rate_from_runs(works, id, usual_hours, margin) else rate)
 }
 
-fn rate_from_runs(plant: Plant, recipe: Recipe, hours: Hours, margin: Margin) -> FeedRate? {
-  alone = plant.only([recipe])
-  recommend.advise(alone, alone.recipes[0], hours, margin).best?.rate
+// A search makes dozens of runs of one recipe. So it gets a plant of its own, as it does in the
+// `recommend` command, and spends no time on the minerals that only the other orders have.
+fn rate_from_runs(works: Works, id: RecipeId, hours: Hours, margin: Margin) -> FeedRate? {
+  (plant, recipe) = works.alone(id)
+  recommend.advise(plant, recipe, hours, margin).best?.rate
 }
 
 // One second of an order's feed. It's none if that can't be worked out.

@@ -75,33 +75,31 @@ test "the tile works' plan matches the model, at the recommended rates" {
 }
 
 fn rates_for(
-  plant: Plant,
-  requests: [(Recipe, FeedRate?)],
+  works: Works,
+  written: [(Str, FeedRate?)],
   hours: Hours,
   margin: Margin,
 ) -> List<FeedRate> {
-  with_rates(
-    plant,
-    requests.map(((recipe, rate)) => Request { recipe, tons: 1, rate }),
-    hours,
-    margin,
-  ).map(order => order.rate)
+  requests =
+    written.map(((name, rate)) => Request { recipe: works.find_recipe(name), tons: 1, rate })
+  part = works.part(requests.map(request => request.recipe))
+  with_rates(part, requests, hours, margin).map(order => order.rate)
 }
 
 test "an order keeps its own rate, which isn't lent to the recipe's other orders" {
   set_time_limit(120s)
 
   // At a feed of f t/h, f * f / (limit - f) is returned, and the limits are 10 and 40 t/h.
-  plant = Plant { ..small_plant(), return_capacity: 5.04 }
   hard = Recipe { ..recipe(soft: 0), name: "hard" }
   soft = Recipe { ..recipe(soft: 100), name: "soft" }
-  requests: [(Recipe, FeedRate?); 5] = [
-    (hard, 900),
-    (hard, none),
-    (soft, none),
-    (hard, 1),
-    (hard, none),
+  works = Works(Plant { ..small_plant(), return_capacity: 5.04, recipes: [hard, soft] })
+  requests: [(Str, FeedRate?); 5] = [
+    ("hard", 900),
+    ("hard", none),
+    ("soft", none),
+    ("hard", 1),
+    ("hard", none),
   ]
-  expect rates_for(plant, requests, 1, margin: 0) == [900, 5.01, 11.90, 1, 5.01]
-  expect rates_for(plant, requests, 1, margin: 10) == [900, 4.50, 10.71, 1, 4.50]
+  expect rates_for(works, requests, 1, margin: 0) == [900, 5.01, 11.90, 1, 5.01]
+  expect rates_for(works, requests, 1, margin: 10) == [900, 4.50, 10.71, 1, 4.50]
 }

@@ -90,45 +90,3 @@ fn least_percent(recipes: [Recipe], mineral: Size) -> Percent? {
 
   recipes.map(recipe => recipe.minerals.percents[mineral]).filter(percent => percent > 0).min()
 }
-
-// The plant with just these recipes, in this order, and just the minerals that they have. Each
-// mineral costs time in every second of a simulation, and one that's never fed changes nothing.
-pub fn Plant.only(self, recipes: [Recipe]) -> Plant {
-  require every recipe in recipes { recipe.minerals.percents.size == @minerals.size }
-  claim result == Plant { ..self, minerals: result.minerals, recipes: result.recipes }
-  claim result.recipes.size == recipes.size and every at, recipe in recipes {
-    result.recipes[at].name == recipe.name and result.recipes[at].target == recipe.target
-  }
-
-  // Each mineral that's fed is kept as it is, with its percentage in each recipe.
-  spec kept = fed_minerals(recipes, @minerals.size)
-  claim result.minerals.size == kept.size and every position, mineral in kept {
-    result.minerals[position] == @minerals[mineral] and every at, recipe in recipes {
-      result.recipes[at].minerals.percents.get(position) == recipe.minerals.percents[mineral]
-    }
-  }
-
-  fed = fed_minerals(recipes, @minerals.size)
-  Plant {
-    ..self,
-    minerals: fed.map(mineral => @minerals[mineral]),
-    recipes: recipes.map(recipe => recipe.only(fed)),
-  }
-}
-
-fn fed_minerals(recipes: [Recipe], count: Size) -> List<Size> {
-  require every recipe in recipes { recipe.minerals.percents.size == count }
-  claim every mineral in result { mineral < count }
-  claim every mineral in 0..count {
-    result.has(mineral) == any recipe in recipes { recipe.minerals.percents[mineral] > 0 }
-  }
-
-  List<Size>
-    .filled_by(count, mineral => mineral)
-    .filter(mineral => recipes.any(recipe => recipe.has(mineral)))
-}
-
-fn Recipe.only(self, minerals: [Size]) -> Recipe {
-  percents = minerals.map(mineral => @minerals.percents[mineral])
-  Recipe { ..self, minerals: Split.of(percents) else panic("only zeros are left out") }
-}

@@ -1,9 +1,11 @@
-// Reads a Plant from the technician's file, and checks every value in it. README.md has the format.
+// Reads the Works from the technician's file, and checks every value in it. README.md has the
+// format.
 import ./breakage { Breakage, BreakageRate, Split }
 import ./plant { Mineral, Plant, Positive, Recipe, ReturnSeconds, Target, Tons, is_least_percent }
 import ./sections { Entry, Mistake, Section }
 import ./sieves { Opening, Sieves }
 import ./units { Hundredths, Millionths, Percent, parse_hundredths }
+import ./works { Works }
 
 const circuit_keys: List<Text> = [
   "sieves_um",
@@ -22,7 +24,9 @@ const mineral_keys: List<Text> = ["feed_percent", "breakage_per_minute"]
 // A recipe may have these beside its minerals, so no mineral can be named after one.
 const target_keys: List<Text> = ["target_um", "target_residue_percent"]
 
-pub fn read(text: Str) -> Plant {
+pub fn read(text: Str) -> Works { Works(read_plant(text)) }
+
+fn read_plant(text: Str) -> Plant {
   claim if succeeds {
     every at, mineral in result.minerals {
       is_least_percent(mineral.least_percent, result.recipes, at)
@@ -54,14 +58,6 @@ pub fn read(text: Str) -> Plant {
       Recipe { name: section.name, minerals: shares, target: read_target(section, circuit, sieves) }
     }),
   }.with_least_percents()
-}
-
-// `line` is where another file asks for it, if one does.
-pub fn find_recipe(plant: Plant, name: Str, line: Int? = none) -> read Recipe {
-  plant.recipes.first_where(recipe => recipe.name == name) else {
-    known = plant.recipes.map(recipe => recipe.name).join(", ")
-    fail Mistake { line, message: "there's no recipe \"{name}\", only {known}" }
-  }
 }
 
 fn has_known_heading(section: Section) -> Bool {

@@ -2,7 +2,7 @@ import ./samples { Small, recipe, small_file, small_plant, tile_works_file }
 
 test "a file gives the plant that it describes" {
   target = Target { sieve: 2, residue: 40 }
-  expect read(small_file)
+  expect read_plant(small_file)
     == Plant {
       ..small_plant(),
       return_capacity: 50,
@@ -15,13 +15,13 @@ test "a file gives the plant that it describes" {
 }
 
 test "the bypass and the return line's capacity are optional" {
-  expect read(small_file.replace("bypass_percent = 0", "bypass_percent = 7.5")).bypass == 7.5
-  plant = read(small_file.replace("bypass_percent", "#").replace("return_capacity", "#"))
+  expect read_plant(small_file.replace("bypass_percent = 0", "bypass_percent = 7.5")).bypass == 7.5
+  plant = read_plant(small_file.replace("bypass_percent", "#").replace("return_capacity", "#"))
   expect plant.bypass == 0 and plant.return_capacity is none
 }
 
 fn mistake_in(text: Str) -> Text {
-  _ = read(text) catch mistake { return "{mistake.line else 0}: {mistake.message}" }
+  _ = read_plant(text) catch mistake { return "{mistake.line else 0}: {mistake.message}" }
   "accepted"
 }
 
@@ -62,8 +62,8 @@ fn with_even(lines: Str) -> Text {
 }
 
 fn own_target(lines: Str) -> Target {
-  plant = read(with_even(lines))
-  expect plant.recipes[1..] == read(small_file).recipes[1..]
+  plant = read_plant(with_even(lines))
+  expect plant.recipes[1..] == read_plant(small_file).recipes[1..]
   plant.recipes[0].target
 }
 
@@ -107,14 +107,14 @@ test "a misspelled optional key isn't taken as left out" {
 }
 
 test "a breakage rate keeps all six of its places" (rate: BreakageRate) {
-  plant = read(small_file.replace("= 1 1 1", "= 1 {rate} 1"))
+  plant = read_plant(small_file.replace("= 1 1 1", "= 1 {rate} 1"))
   expect plant.minerals[0].breakages[1].rate == rate
 }
 
 test "minerals whose names differ only in case are kept apart" {
-  expect read(
+  expect read_plant(
     small_file.replace("hard =", "Soft =").replace("mineral hard", "mineral Soft")
-  ).recipes == read(small_file).recipes
+  ).recipes == read_plant(small_file).recipes
 }
 
 test "any list of sieves is read as it's written, or else refused" (sizes: List<Small>) {

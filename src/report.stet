@@ -11,6 +11,7 @@ import ./recommend { Advice, Attempt, Cutback }
 import ./runaway
 import ./trial { Trial }
 import ./units { Hundredths, Mass, to_float, ton }
+import ./works { Part }
 
 const longer_run_hint = "a longer run (--hours) may settle"
 
@@ -25,15 +26,15 @@ pub fn of_batch(plant: Plant, recipe: Recipe, batch: Batch) -> Text {
   ])
 
   title = "Batch of {plain(plant.holdup)} t of {recipe.name}\n"
-  [title, summary, fineness(plant, recipe, batch.charge)].join("\n")
+  [title, summary, fineness(plant, batch.charge)].join("\n")
 }
 
 pub fn of_run(plant: Plant, recipe: Recipe, trial: Trial) -> Text {
   time = duration(trial.readings.size * 60)
   title = "Feeding {recipe.name} at {plain(trial.rate)} t/h for {time}, from empty\n"
   var parts: List<Text> = [title, facts(end_of_run(plant, recipe, trial))]
-  if trial.last().product.total() > 0 { parts.push(fineness(plant, recipe, trial.last().product)) }
-  parts.push(mass_balance(plant, recipe, trial))
+  if trial.last().product.total() > 0 { parts.push(fineness(plant, trial.last().product)) }
+  parts.push(mass_balance(plant, trial))
   parts.push(history(plant, recipe, trial))
   parts.join("\n")
 }
@@ -93,18 +94,18 @@ fn how_it_ended(attempt: Attempt) -> Str {
 }
 
 pub fn of_change(
-  works: Plant,
-  plant: Plant,
+  part: Part,
   from: Stage,
   to: Stage,
   tolerance: Tolerance,
   hours: Hours,
   change: Changeover,
 ) -> Text {
+  plant = part.plant
   title = "Changing from {stage(from)} to {stage(to)}\n"
   var rows: List<List<Text>> = [
     ["Mixed output", mixed_output(change)],
-    ["Tolerance", tolerances(works, plant, to.recipe, tolerance)],
+    ["Tolerance", tolerances(part, to.recipe, tolerance)],
     ["Before", end_of_stage(plant, from.recipe, change.before)],
     ["After", end_of_stage(plant, to.recipe, change.after)],
   ]
@@ -117,7 +118,7 @@ pub fn of_change(
   }
 
   if change.mixed is some(mixed) {
-    [title, facts(rows), composition(works, plant, to, change, mixed.minutes)].join("\n")
+    [title, facts(rows), composition(part, to, change, mixed.minutes)].join("\n")
   } else {
     if [from, to].any(feed => runaway.limit(plant, feed.recipe) == 0.0) {
       rows.push(["Hint", "no rate settles, since some coarse material never breaks"])
@@ -133,10 +134,10 @@ pub fn of_change(
 
 fn stage(feed: Stage) -> Text { "{feed.recipe.name} at {plain(feed.rate)} t/h" }
 
-fn tolerances(works: Plant, plant: Plant, recipe: Recipe, tolerance: Tolerance) -> Text {
+fn tolerances(part: Part, recipe: Recipe, tolerance: Tolerance) -> Text {
   var text = "±{plain(tolerance)} on each mineral's percentage"
-  percents = as_listed(works, plant, recipe.minerals.percents, 0)
-  for at, mineral in works.minerals {
+  percents = part.as_listed(recipe.minerals.percents, 0)
+  for at, mineral in part.listed_minerals() {
     limit = limit_on(mineral, percents[at], tolerance)
     if limit.units < tolerance.units * 10 {
       text.add(", ±{limit.text().without_trailing_zeros()} on {mineral.name}'s")
@@ -158,31 +159,27 @@ fn end_of_stage(plant: Plant, recipe: Recipe, trial: Trial) -> Text {
 }
 
 // Each mineral's share of the product, from the change until the first clean minute.
-fn composition(
-  works: Plant,
-  plant: Plant,
-  to: Stage,
-  change: Changeover,
-  mixed_minutes: Size,
-) -> Text {
-  var rows: List<List<Text>> = [labeled("Product, %", works.minerals.map(mineral => mineral.name))]
-  rows.push(share_row(works, plant, "at the change", change.before.last().product))
+fn composition(part: Part, to: Stage, change: Changeover, mixed_minutes: Size) -> Text {
+  var rows: List<List<Text>> = [
+    labeled("Product, %", part.listed_minerals().map(mineral => mineral.name)),
+  ]
+  rows.push(share_row(part, "at the change", change.before.last().product))
   for minutes in doubling_minutes(mixed_minutes + 1) {
     product = change.after.readings[minutes - 1].product
-    rows.push(share_row(works, plant, "after {duration(minutes * 60)}", product))
+    rows.push(share_row(part, "after {duration(minutes * 60)}", product))
   }
 
-  goals = as_listed(works, plant, to.recipe.minerals.percents, 0)
+  goals = part.as_listed(to.recipe.minerals.percents, 0)
   rows.push(labeled("new recipe", goals.map(goal => goal.text())))
-  lags = as_listed(works, plant, change.lags, 0)
+  lags = part.as_listed(change.lags, 0)
   rows.push(labeled("off it for", lags.map(lag => duration(lag.round_up(60)))))
 
   columns(rows)
 }
 
-fn share_row(works: Plant, plant: Plant, label: Str, product: Blend) -> List<Text> {
-  masses = List.filled_by(plant.minerals.size, at => product.mineral_total(at))
-  labeled(label, as_listed(works, plant, masses, 0).map(mass => percent(mass, product.total())))
+fn share_row(part: Part, label: Str, product: Blend) -> List<Text> {
+  masses = List.filled_by(part.plant.minerals.size, at => product.mineral_total(at))
+  labeled(label, part.as_listed(masses, 0).map(mass => percent(mass, product.total())))
 }
 
 fn labeled(label: Str, take cells: List<Text>) -> List<Text> {
@@ -190,23 +187,17 @@ fn labeled(label: Str, take cells: List<Text>) -> List<Text> {
   cells
 }
 
-// A value for each mineral of the whole works, from those for the part of it that was run.
-fn as_listed<T: Copy>(works: Plant, plant: Plant, values: [T], unfed: T) -> List<T> {
-  works.minerals.map(listed => {
-    at = plant.minerals.find_where(mineral => mineral.name == listed.name) else return unfed
-    values[at]
-  })
-}
-
 pub fn of_no_rate(no_rate: NoRate) -> Text { "No rate can be recommended for {no_rate.recipe}\n" }
 
-pub fn of_plan(works: Plant, plant: Plant, plan: Plan) -> Text {
+pub fn of_plan(part: Part, plan: Plan) -> Text {
   var warnings = ""
   for at, outcome in plan.outcomes {
-    for warning in outcome.warnings(plant) { warnings.add("Order {at + 1}: {wording(warning)}\n") }
+    for warning in outcome.warnings(part.plant) {
+      warnings.add("Order {at + 1}: {wording(warning)}\n")
+    }
   }
 
-  var parts: List<Text> = [order_table(plant, plan.outcomes), plan_balance(works, plant, plan)]
+  var parts: List<Text> = [order_table(part.plant, plan.outcomes), plan_balance(part, plan)]
   if not warnings.is_empty() { parts.push(warnings) }
   parts.join("\n")
 }
@@ -247,11 +238,11 @@ fn order_row(plant: Plant, label: Str, rate: Str, outcomes: [Outcome]) -> List<T
   ]
 }
 
-fn plan_balance(works: Plant, plant: Plant, plan: Plan) -> Text {
+fn plan_balance(part: Part, plan: Plan) -> Text {
   var rows: List<List<Text>> = [["Mineral", "Fed, t", "Good, t", "Off spec, t", "In circuit, t"]]
   unfed = Balance { fed: 0, good: 0, off_spec: 0, in_circuit: 0 }
-  for at, balance in as_listed(works, plant, plan.balances, unfed) {
-    var row: List<Text> = [works.minerals[at].name]
+  for at, balance in part.as_listed(plan.balances, unfed) {
+    var row: List<Text> = [part.listed_minerals()[at].name]
     for mass in [balance.fed, balance.good, balance.off_spec, balance.in_circuit] {
       row.push(tons(mass).to_fixed(3))
     }
@@ -307,12 +298,11 @@ fn time_in_mill(trial: Trial, held: Mass, leaving_per_minute: Mass) -> Text {
   "{(F64(held) / F64(leaving_per_minute)).to_fixed(1)} min"
 }
 
-fn mass_balance(plant: Plant, recipe: Recipe, trial: Trial) -> Text {
+fn mass_balance(plant: Plant, trial: Trial) -> Text {
   var rows: List<List<Text>> = [
     ["Mineral", "Fed, t", "In mill, t", "Returning, t", "Product, t", "Grinding time"],
   ]
   for at, stock in trial.circuit.stocks {
-    if not recipe.has(at) { continue }
     var row: List<Text> = [plant.minerals[at].name]
     for mass in [stock.fed.sum(), stock.mill.sum(), stock.returning.sum(), stock.product.sum()] {
       row.push(tons(mass).to_fixed(3))
@@ -363,13 +353,11 @@ fn target(plant: Plant, recipe: Recipe) -> Text {
   "at most {plain(recipe.target.residue)}% over {plant.sieves.openings[recipe.target.sieve]} µm"
 }
 
-// The residue on each sieve, for each mineral of the recipe and for the whole blend.
-fn fineness(plant: Plant, recipe: Recipe, blend: Blend) -> Text {
+// The residue on each sieve, for each mineral and for the whole blend.
+fn fineness(plant: Plant, blend: Blend) -> Text {
   heading: List<Text> = ["Residue, % over"]
   var rows: List<List<Text>> = [heading + plant.sieves.openings.map(opening => "{opening} µm")]
-  for at, mineral in plant.minerals {
-    if recipe.has(at) { rows.push(residue_row(plant, mineral.name, blend.only(at))) }
-  }
+  for at, mineral in plant.minerals { rows.push(residue_row(plant, mineral.name, blend.only(at))) }
 
   rows.push(residue_row(plant, "all together", blend))
   columns(rows)

@@ -4,6 +4,7 @@ import ./plant { Mineral, Plant, Recipe, Target }
 import ./plant_file
 import ./sieves { Opening, Sieves }
 import ./units { Hundredths, Percent }
+import ./works { whole_plant }
 
 pub fn split(percents: [Percent]) -> Split { Split.of(percents) else panic("they add up to 100") }
 
@@ -112,7 +113,7 @@ pub const tile_works_file: Str = embed "../examples/tile-works.txt"
 
 // Its recipes are wall and porcelain.
 pub fn tile_works() -> Plant {
-  plant_file.read(tile_works_file) catch _ { panic("it's valid") }
+  whole_plant(plant_file.read(tile_works_file) catch _ { panic("it's valid") })
 }
 
 // The small plant as a file, with a tighter target, a limited return line and three recipes.

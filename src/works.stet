@@ -1,0 +1,105 @@
+// All that the plant file describes, and the part of it that a command runs. Each mineral costs
+// time in every second of a simulation, so a part leaves out those that are never fed.
+import ./breakage { Split }
+import ./plant { Mineral, Plant, Recipe }
+import ./sections { Mistake }
+
+// A mineral's position here isn't its position in a part. So the whole plant and its recipes stay
+// in this module, and other code can't mix the two up.
+pub type Works { whole: Plant }
+
+// One of the file's recipes.
+pub type RecipeId { position: Size }
+
+pub fn Works.new(take whole: Plant) -> Works { Works { whole } }
+
+// `line` is where another file asks for it, if one does.
+pub fn Works.find_recipe(self, name: Str, line: Int? = none) -> RecipeId {
+  position = @whole.recipes.find_where(recipe => recipe.name == name) else {
+    known = @whole.recipes.map(recipe => recipe.name).join(", ")
+    fail Mistake { line, message: "there's no recipe \"{name}\", only {known}" }
+  }
+
+  RecipeId { position }
+}
+
+fn Works.recipe(self, id: RecipeId) -> read Recipe { @whole.recipes[id.position] }
+
+// The plant that runs some of the recipes, and how it lines up with the file.
+pub type Part {
+  pub readonly works: read Works,
+  pub readonly plant: Plant,
+  // One for each of the plant's recipes.
+  ids: List<RecipeId>,
+  // The position in the file of each of the plant's minerals.
+  fed: List<Size>,
+}
+
+// Just these recipes, and just the minerals that they have. A recipe may be named many times.
+pub fn Works.part(self, wanted: [RecipeId]) -> Part {
+  claim result.works == self
+  claim result.plant
+    == Plant { ..@whole, minerals: result.plant.minerals, recipes: result.plant.recipes }
+
+  // Each mineral that's fed is kept as it is, and no other.
+  claim result.fed == @fed_minerals(result.ids)
+  claim every id: RecipeId { result.ids.has(id) == wanted.has(id) }
+  claim result.plant.minerals.size == result.fed.size
+    and every at, mineral in result.fed { result.plant.minerals[at] == @whole.minerals[mineral] }
+
+  claim every id in wanted { is_same_recipe(result.recipe(id), @recipe(id), result.fed) }
+
+  ids = Set.of(wanted).keys()
+  fed = @fed_minerals(ids)
+  plant = Plant {
+    ..@whole,
+    minerals: fed.map(mineral => @whole.minerals[mineral]),
+    recipes: ids.map(id => cut_down(@recipe(id), fed)),
+  }
+
+  Part { works: self, plant, ids, fed }
+}
+
+// The plant that runs just one recipe, and that recipe.
+pub fn Works.alone(self, id: RecipeId) -> (Plant, Recipe) {
+  part = @part([id])
+  (part.plant, part.recipe(id))
+}
+
+fn Works.fed_minerals(self, ids: [RecipeId]) -> List<Size> {
+  claim every mineral in result { mineral < @whole.minerals.size }
+  claim every mineral in 0..@whole.minerals.size {
+    result.has(mineral) == any id in ids { @recipe(id).minerals.percents[mineral] > 0 }
+  }
+
+  List<Size>
+    .filled_by(@whole.minerals.size, mineral => mineral)
+    .filter(mineral => ids.any(id => @recipe(id).has(mineral)))
+}
+
+// It has the name and the target of the one in the file, and its percentage of each fed mineral.
+spec fn is_same_recipe(recipe: Recipe, listed: Recipe, fed: [Size]) -> Bool {
+  recipe.name == listed.name and recipe.target == listed.target and every at, mineral in fed {
+    recipe.minerals.percents.get(at) is some(percent)
+      and listed.minerals.percents.get(mineral) == percent
+  }
+}
+
+fn cut_down(recipe: Recipe, fed: [Size]) -> Recipe {
+  percents = fed.map(mineral => recipe.minerals.percents[mineral])
+  Recipe { ..recipe, minerals: Split.of(percents) else panic("only zeros are left out") }
+}
+
+pub fn Part.recipe(self, id: RecipeId) -> read Recipe {
+  @plant.recipes[@ids.find(id) else panic("the part was made for this recipe")]
+}
+
+// All the file's minerals, in its order, whether or not they're fed.
+pub fn Part.listed_minerals(self) -> [Mineral] { @works.whole.minerals }
+
+// A value for each of the file's minerals, from one for each of the plant's.
+pub fn Part.as_listed<T: Copy>(self, values: [T], unfed: T) -> List<T> {
+  var listed = List.filled(@works.whole.minerals.size, unfed)
+  for at, mineral in @fed { listed[mineral] = values[at] }
+  listed
+}
