@@ -1,23 +1,10 @@
 // How long the output stays mixed after the feed switches from one recipe to another.
 import ./blend { Blend }
 import ./circuit { Circuit }
-import ./plant { FeedRate, Hours, Mineral, Plant, Recipe, mass_per_second }
+import ./plant { FeedRate, Hours, Plant, Recipe, mass_per_second }
+import ./tolerance { Limits, is_on_recipe, is_within }
 import ./trial { Trial }
-import ./units { Hundredths, Mass, Percent, hundred_percent }
-
-// How far a mineral's share of the product may be from its recipe's, in percentage points.
-pub type Tolerance = Hundredths where 0.01 <= it <= 100
-
-// How far one mineral's may be. A tenth of a percentage takes a third place.
-pub type Limit = Decimal(3)
-
-// The tolerance alone would let a small ingredient go missing, or linger in the next recipe.
-// `percent` is what the recipe that's being fed gives the mineral.
-pub fn limit_on(mineral: Mineral, percent: Percent, tolerance: Tolerance) -> Limit {
-  widest = Limit.units(tolerance.units * 10)
-  usual = if percent > 0 { percent } else { mineral.least_percent else return widest }
-  if usual < 5 { min(Limit.units(usual.units), widest) } else { widest }
-}
+import ./units { Mass }
 
 pub data Stage { recipe: Recipe, rate: FeedRate }
 
@@ -33,25 +20,6 @@ pub data Changeover {
   mixed: Mixed?,
 }
 
-// There is some product, and this mineral's percentage of it is within the tolerance of the
-// recipe's. If that's under 5, it's within a tenth of it too. If it's 0, the least that any recipe
-// has takes its place in that rule.
-pub spec fn is_within(
-  made: [Int],
-  plant: Plant,
-  recipe: Recipe,
-  mineral: Int,
-  tolerance: Tolerance,
-) -> Bool {
-  mass = made.get(mineral) else return false
-  percent = recipe.minerals.percents.get(mineral) else return false
-  off = (mass * 10_000 - made.sum() * percent.units).abs()
-  usual = if percent == 0 { plant.minerals.get(mineral)?.least_percent } else { percent }
-  made.sum() > 0
-    and off <= made.sum() * tolerance.units
-    and if usual is some(small) and small < 5 { off * 10 <= made.sum() * small.units }
-}
-
 // The mineral has its share in every second from `lag` to `end`, and didn't in the one before.
 spec fn is_lag(
   lag: Int,
@@ -60,21 +28,20 @@ spec fn is_lag(
   feed: Blend,
   recipe: Recipe,
   mineral: Int,
-  tolerance: Tolerance,
+  limits: Limits,
   end: Int,
 ) -> Bool {
   0 <= lag <= end
     and every second in lag..end {
-      start.made_in(plant, feed, second) is some(made)
-        and is_within(made, plant, recipe, mineral, tolerance)
+      start.made_in(plant, feed, second) is some(made) and is_within(made, recipe, mineral, limits)
     }
     and (lag == 0
       or start.made_in(plant, feed, lag - 1) is some(made)
-        and not is_within(made, plant, recipe, mineral, tolerance))
+        and not is_within(made, recipe, mineral, limits))
 }
 
 // Runs the old recipe from empty, and then the new one for just as long.
-pub fn run(plant: Plant, from: Stage, to: Stage, tolerance: Tolerance, hours: Hours) -> Changeover {
+pub fn run(plant: Plant, from: Stage, to: Stage, limits: Limits, hours: Hours) -> Changeover {
   // The new recipe is fed to the circuit as the old one left it.
   claim identical(result.before, trial.from_empty(plant, from.recipe, from.rate, hours))
   claim identical(
@@ -85,16 +52,14 @@ pub fn run(plant: Plant, from: Stage, to: Stage, tolerance: Tolerance, hours: Ho
   spec feed = Blend.feed(plant, to.recipe, mass_per_second(to.rate))
   claim result.lags.size == to.recipe.minerals.percents.size
   claim every mineral, lag in result.lags {
-    is_lag(lag, result.before.circuit, plant, feed, to.recipe, mineral, tolerance, hours * 3600)
+    is_lag(lag, result.before.circuit, plant, feed, to.recipe, mineral, limits, hours * 3600)
   }
 
   // All the output after that time is clean.
   claim if result.mixed is some(mixed) {
     every second in mixed.minutes * 60..hours * 3600 {
       result.before.circuit.made_in(plant, feed, second) is some(made)
-        and every mineral in 0..result.lags.size {
-          is_within(made, plant, to.recipe, mineral, tolerance)
-        }
+        and every mineral in 0..result.lags.size { is_within(made, to.recipe, mineral, limits) }
     }
   }
 
@@ -113,7 +78,7 @@ pub fn run(plant: Plant, from: Stage, to: Stage, tolerance: Tolerance, hours: Ho
 
   before = trial.from_empty(plant, from.recipe, from.rate, hours)
   after = trial.from_circuit(before.circuit, plant, to.recipe, to.rate, hours)
-  lags = find_lags(before.circuit, plant, to, tolerance, hours * 3600)
+  lags = find_lags(before.circuit, plant, to, limits, hours * 3600)
   minutes = (lags.max() else panic("a recipe has some mineral")).ceil_div(60)
   is_known =
     before.verdict is :steady and after.verdict is :steady and minutes < after.readings.size
@@ -128,17 +93,11 @@ pub fn run(plant: Plant, from: Stage, to: Stage, tolerance: Tolerance, hours: Ho
 
 // Steps through the new recipe's run again, since its readings only have each minute's total, and
 // that can be on the recipe while some of its seconds aren't.
-fn find_lags(
-  start: Circuit,
-  plant: Plant,
-  to: Stage,
-  tolerance: Tolerance,
-  seconds: Size,
-) -> List<Size> {
+fn find_lags(start: Circuit, plant: Plant, to: Stage, limits: Limits, seconds: Size) -> List<Size> {
   spec fed = Blend.feed(plant, to.recipe, mass_per_second(to.rate))
   claim result.size == to.recipe.minerals.percents.size
   claim every mineral, lag in result {
-    is_lag(lag, start, plant, fed, to.recipe, mineral, tolerance, seconds)
+    is_lag(lag, start, plant, fed, to.recipe, mineral, limits, seconds)
   }
 
   feed = Blend.feed(plant, to.recipe, mass_per_second(to.rate))
@@ -146,56 +105,23 @@ fn find_lags(
   for second in 0..seconds {
     invariant start.after(plant, feed, second) == circuit
     invariant every mineral, lag in lags {
-      is_lag(lag, start, plant, feed, to.recipe, mineral, tolerance, second)
+      is_lag(lag, start, plant, feed, to.recipe, mineral, limits, second)
     }
 
     made = circuit.run_one_second(plant, feed)
-    extend_lags(edit lags, second, made, plant, to.recipe, tolerance)
+    extend_lags(edit lags, second, made, to.recipe, limits)
   }
 
   lags
 }
 
 // A share can cross its goal and leave it again, so the latest second that's off is what counts.
-fn extend_lags(
-  edit lags: [Size],
-  second: Size,
-  made: [Mass],
-  plant: Plant,
-  recipe: Recipe,
-  tolerance: Tolerance,
-) {
+fn extend_lags(edit lags: [Size], second: Size, made: [Mass], recipe: Recipe, limits: Limits) {
   claim every mineral, lag in lags {
-    lag
-      == if is_within(made, plant, recipe, mineral, tolerance) {
-        (old lags)[mineral]
-      } else {
-        second + 1
-      }
+    lag == if is_within(made, recipe, mineral, limits) { (old lags)[mineral] } else { second + 1 }
   }
 
   for mineral, edit lag in lags {
-    if not is_on_recipe(made, plant, recipe, mineral, tolerance) { lag = second + 1 }
+    if not is_on_recipe(made, recipe, mineral, limits) { lag = second + 1 }
   }
-}
-
-pub fn is_on_recipe(
-  made: [Mass],
-  plant: Plant,
-  recipe: Recipe,
-  mineral: Size,
-  tolerance: Tolerance,
-) -> Bool {
-  claim result == is_within(made, plant, recipe, mineral, tolerance)
-
-  // Whatever the tolerance, it has at least nine tenths of an ingredient that's under 5%.
-  claim if result and recipe.minerals.percents[mineral] < 5 {
-    made[mineral] * 10_000 * 10 >= made.sum() * recipe.minerals.percents[mineral].units * 9
-  }
-
-  percent = recipe.minerals.percents[mineral]
-  total = i128(made.sum())
-  off = i128(made[mineral]) * hundred_percent - total * percent.units
-  margin = total * limit_on(plant.minerals[mineral], percent, tolerance).units
-  total > 0 and -margin <= off * 10 <= margin
 }

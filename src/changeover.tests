@@ -1,6 +1,6 @@
 import ./model { Model }
 import ./plant { Mineral }
-import ./samples { mineral, recipe, small_plant, split, tile_works }
+import ./samples { limits_for, mineral, recipe, small_plant, split, tile_works, within }
 import ./units { Percent, ton }
 
 fn stage(soft: Percent, rate: FeedRate) -> Stage { Stage { recipe: recipe(soft), rate } }
@@ -10,7 +10,7 @@ test "with nothing sent back, the old recipe washes out as it would from a stirr
   plant = Plant { ..small_plant(), minerals: [flour, flour] }
 
   // The mill holds 10 minutes of feed, so 1% is left after 10 * ln 100 = 46.05 minutes.
-  mixed = run(plant, stage(100, 6), stage(0, 6), 1, 4).mixed else panic("it settles")
+  mixed = run(plant, stage(100, 6), stage(0, 6), within(1), 4).mixed else panic("it settles")
   expect mixed.minutes == 47
   expect (mixed.mass - 47 * ton / 10).abs() < ton / 1_000_000
 }
@@ -20,12 +20,12 @@ test "a minute isn't clean just because it's on the recipe on average" {
   plant = Plant { ..small_plant(), minerals: [flour, flour] }
 
   // The first second's product is 86% the old recipe, and the first minute's just under 10%.
-  expect run(plant, stage(100, 600), stage(0, 600), 10, 1).mixed?.minutes == 1
+  expect run(plant, stage(100, 600), stage(0, 600), within(10), 1).mixed?.minutes == 1
 }
 
 test "a hard mineral lingers longer than a soft one" {
-  hard_leaves = run(small_plant(), stage(0, 5), stage(100, 5), 0.5, 4).mixed
-  soft_leaves = run(small_plant(), stage(100, 5), stage(0, 5), 0.5, 4).mixed
+  hard_leaves = run(small_plant(), stage(0, 5), stage(100, 5), within(0.5), 4).mixed
+  soft_leaves = run(small_plant(), stage(100, 5), stage(0, 5), within(0.5), 4).mixed
   expect (hard_leaves else panic("it settles")).minutes
     > (soft_leaves else panic("it settles")).minutes
 }
@@ -46,31 +46,32 @@ test "the tile works' mixed output ends when the model's does" {
     }
   }
 
-  change = run(plant, from, to, 0.5, 12)
+  change = run(plant, from, to, limits_for(plant, 0.5), 12)
   expect change.lags == lags
   expect change.mixed?.minutes == lags.max()?.ceil_div(60)
 }
 
 test "keeping the recipe leaves nothing mixed" {
-  expect run(small_plant(), stage(50, 8), stage(50, 8), 0.01, 4).mixed
+  expect run(small_plant(), stage(50, 8), stage(50, 8), within(0.01), 4).mixed
     == Mixed { minutes: 0, mass: 0 }
 }
 
 test "a change of rate alone upsets the blend, as the hard mineral builds up" {
-  mixed = run(small_plant(), stage(50, 4), stage(50, 12), 0.5, 8).mixed else panic("it settles")
+  mixed =
+    run(small_plant(), stage(50, 4), stage(50, 12), within(0.5), 8).mixed else panic("it settles")
   expect mixed.minutes > 0
 }
 
 test "there's no time if either recipe runs away, however wide the tolerance" {
-  expect run(small_plant(), stage(100, 12), stage(0, 12), 100, 2).mixed is none
-  expect run(small_plant(), stage(0, 12), stage(100, 12), 100, 2).mixed is none
+  expect run(small_plant(), stage(100, 12), stage(0, 12), within(100), 2).mixed is none
+  expect run(small_plant(), stage(0, 12), stage(100, 12), within(100), 2).mixed is none
 }
 
 // The first mineral's grams in each second's kilogram, against a recipe of 50% and half a point.
 fn seconds_mixed(grams: [Mass]) -> Size {
   var lags: List<Size> = [0, 0]
   for second, first in grams {
-    extend_lags(edit lags, second, [first, 1000 - first], small_plant(), recipe(soft: 50), 0.5)
+    extend_lags(edit lags, second, [first, 1000 - first], recipe(soft: 50), within(0.5))
   }
 
   expect lags[0] == lags[1]
@@ -82,31 +83,4 @@ test seconds_mixed {
   [600, 506, 505]      => 2
   [600, 500, 494, 500] => 3
   [500, 500, 400]      => 3
-}
-
-test "a second with no output isn't clean" {
-  expect not is_on_recipe([0, 0], small_plant(), recipe(soft: 50), each(0, 1), 100)
-}
-
-// A ton of product has these grams of the hard mineral, and another recipe has `other` percent.
-fn is_hard_within(grams: Mass, percent: Percent, other: Percent, tolerance: Tolerance) -> Bool {
-  fed = recipe(soft: 100 - percent)
-  plant = Plant { ..small_plant(), recipes: [fed, recipe(soft: 100 - other)] }.with_least_percents()
-  is_on_recipe([1_000_000 - grams, grams], plant, fed, 1, tolerance)
-}
-
-test is_hard_within {
-  4049, 0.45, 0.01, 0.5 => false
-  4050, 0.45, 0.01, 0.5 => true
-  4950, 0.45, 0.01, 0.5 => true
-  4951, 0.45, 0.01, 0.5 => false
-  4900, 0.45, 0, 0.04   => true
-  4901, 0.45, 0, 0.04   => false
-  44_909, 4.99, 0, 100  => false
-  0, 5, 0.01, 5         => true
-  450, 0, 0.45, 0.5     => true
-  451, 0, 0.45, 0.5     => false
-  10_000, 0, 5, 1       => true
-  10_000, 0, 0, 1       => true
-  10_001, 0, 0, 1       => false
 }

@@ -114,7 +114,7 @@ fn answer_change(
   from = Stage { recipe: part.recipe(old_id), rate: switch.rate.value() }
   to = Stage { recipe: part.recipe(new_id), rate: (switch.new_rate else switch.rate).value() }
   tolerance = switch.tolerance.value()
-  change = changeover.run(part.plant, from, to, tolerance, hours)
+  change = changeover.run(part.plant, from, to, part.limits(tolerance), hours)
   is_found = change.mixed is not none
   Answer { report: report.of_change(part, from, to, tolerance, hours, change), is_found }
 }
@@ -126,7 +126,7 @@ fn answer_plan(works: Works, orders_text: Str, planning: Planning, hours: Hours)
     return Answer { report: report.of_no_rate(no_rate), is_found: false }
   }
 
-  planned = plan.run(part.plant, orders, planning.tolerance.value(), hours)
+  planned = plan.run(part.plant, orders, part.limits(planning.tolerance.value()), hours)
   is_found = planned.outcomes.all(outcome => outcome.warnings(part.plant).is_empty())
   Answer { report: report.of_plan(part, planned), is_found }
 }

@@ -1,10 +1,10 @@
 // Feeding the circuit until one order is filled, and grading each second's product on the way.
 import ./blend { Blend }
-import ./changeover { Tolerance, is_on_recipe, is_within }
 import ./circuit { Circuit }
 import ./orders_file { OrderTons }
 import ./plant { FeedRate, Plant, Recipe, mass_per_second }
 import ./runaway
+import ./tolerance { Limits, is_on_recipe, is_within }
 import ./trial { is_carried, never_overflows }
 import ./units { Mass, ton }
 
@@ -28,14 +28,8 @@ pub data Outcome {
 pub type Warning = runs_away | overflows(minutes: Size) | not_filled
 
 // The grade of one second's product, of which `residue` is on the target's sieve or a coarser one.
-spec fn due_grade(
-  made: [Int],
-  residue: Int,
-  plant: Plant,
-  recipe: Recipe,
-  tolerance: Tolerance,
-) -> Grade {
-  if any mineral in 0..made.size { not is_within(made, plant, recipe, mineral, tolerance) } {
+spec fn due_grade(made: [Int], residue: Int, recipe: Recipe, limits: Limits) -> Grade {
+  if any mineral in 0..made.size { not is_within(made, recipe, mineral, limits) } {
     :mixed
   } else if residue * 10_000 > made.sum() * recipe.target.residue.units {
     :coarse
@@ -52,17 +46,15 @@ spec fn graded(
   plant: Plant,
   feed: Blend,
   recipe: Recipe,
-  tolerance: Tolerance,
+  limits: Limits,
   seconds: Int,
 ) -> Int? {
   if seconds <= 0 { return 0 }
-  earlier = try graded(grade, mineral, start, plant, feed, recipe, tolerance, seconds - 1)
+  earlier = try graded(grade, mineral, start, plant, feed, recipe, limits, seconds - 1)
   before = try start.after(plant, feed, seconds - 1)
   after = try start.after(plant, feed, seconds)
   residue = after.made_over(recipe.target.sieve) - before.made_over(recipe.target.sieve)
-  if due_grade(after.made_since(before), residue, plant, recipe, tolerance) != grade {
-    return earlier
-  }
+  if due_grade(after.made_since(before), residue, recipe, limits) != grade { return earlier }
 
   earlier + after.made_of(mineral) - before.made_of(mineral)
 }
@@ -73,18 +65,17 @@ pub spec fn Outcome.is_graded_from(
   start: Circuit,
   plant: Plant,
   feed: Blend,
-  tolerance: Tolerance,
+  limits: Limits,
 ) -> Bool {
   count = start.stocks.size
   @good.size == count
     and @mixed.size == count
     and @coarse.size == count
     and every mineral in 0..count {
-      graded(:good, mineral, start, plant, feed, @order.recipe, tolerance, @seconds)
-          == @good[mineral]
-        and graded(:mixed, mineral, start, plant, feed, @order.recipe, tolerance, @seconds)
+      graded(:good, mineral, start, plant, feed, @order.recipe, limits, @seconds) == @good[mineral]
+        and graded(:mixed, mineral, start, plant, feed, @order.recipe, limits, @seconds)
           == @mixed[mineral]
-        and graded(:coarse, mineral, start, plant, feed, @order.recipe, tolerance, @seconds)
+        and graded(:coarse, mineral, start, plant, feed, @order.recipe, limits, @seconds)
           == @coarse[mineral]
     }
 }
@@ -110,7 +101,7 @@ pub fn fill(
   edit circuit: Circuit,
   plant: Plant,
   order: Order,
-  tolerance: Tolerance,
+  limits: Limits,
   seconds_left: Size,
 ) -> Outcome {
   require circuit.stocks.size == order.recipe.minerals.percents.size
@@ -119,7 +110,7 @@ pub fn fill(
   claim result.has_its_tons() or result.seconds == seconds_left
   claim (old circuit).after(plant, fed, result.seconds) == circuit
   claim circuit.follows(old circuit, fed, result.seconds)
-  claim result.is_graded_from(old circuit, plant, fed, tolerance)
+  claim result.is_graded_from(old circuit, plant, fed, limits)
   claim result.has_first_overflow(old circuit, plant, fed)
 
   // No product goes ungraded, or is counted twice.
@@ -144,7 +135,7 @@ pub fn fill(
     invariant circuit.follows(old circuit, feed, outcome.seconds)
 
     // Each second's product is added to just one of the three lists, which is that of its grade.
-    invariant outcome.is_graded_from(old circuit, plant, feed, tolerance)
+    invariant outcome.is_graded_from(old circuit, plant, feed, limits)
     invariant every mineral in 0..circuit.stocks.size {
       circuit.made_of(mineral) == (old circuit).made_of(mineral) + outcome.made_of(mineral)
     }
@@ -152,7 +143,7 @@ pub fn fill(
     earlier_residue = circuit.product_residue(sieve)
     made = circuit.run_one_second(plant, feed)
     residue = circuit.product_residue(sieve) - earlier_residue
-    match grade(made, residue, plant, order.recipe, tolerance) {
+    match grade(made, residue, order.recipe, limits) {
       :good => add(edit outcome.good, made)
       :mixed => add(edit outcome.mixed, made)
       :coarse => add(edit outcome.coarse, made)
@@ -168,11 +159,11 @@ pub fn fill(
 }
 
 // `made` is one second's product, by mineral, and `residue` is what stays on the target's sieve.
-fn grade(made: [Mass], residue: Mass, plant: Plant, recipe: Recipe, tolerance: Tolerance) -> Grade {
-  claim result == due_grade(made, residue, plant, recipe, tolerance)
+fn grade(made: [Mass], residue: Mass, recipe: Recipe, limits: Limits) -> Grade {
+  claim result == due_grade(made, residue, recipe, limits)
 
   for mineral in 0..made.size {
-    if not is_on_recipe(made, plant, recipe, mineral, tolerance) { return :mixed }
+    if not is_on_recipe(made, recipe, mineral, limits) { return :mixed }
   }
 
   if recipe.target.allows(residue, made.sum()) { :good } else { :coarse }

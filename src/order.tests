@@ -1,11 +1,11 @@
 import ./plant { Mineral, Target }
-import ./samples { mineral, recipe, small_plant, split, tile_works }
+import ./samples { limits_for, mineral, recipe, small_plant, split, tile_works, within }
 import ./units { Percent }
 
 // One second's kilogram, against a recipe of 50%, half a point, and a residue of at most 10%.
 fn grade_of_grams(first: Mass, residue: Mass) -> Grade {
   even = recipe(soft: 50, target: Target { sieve: 2, residue: 10 })
-  grade([first, 1000 - first], residue, small_plant(), even, 0.5)
+  grade([first, 1000 - first], residue, even, within(0.5))
 }
 
 test grade_of_grams {
@@ -18,8 +18,8 @@ test grade_of_grams {
 
 test "a mineral that the recipe leaves out can make the product mixed by itself" {
   even = Recipe { ..recipe(soft: 50), minerals: split([50, 50, 0]) }
-  expect grade([496, 496, 8], 0, tile_works(), even, 0.5) == :mixed
-  expect grade([497, 498, 5], 0, tile_works(), even, 0.5) == :good
+  expect grade([496, 496, 8], 0, even, limits_for(tile_works(), 0.5)) == :mixed
+  expect grade([497, 498, 5], 0, even, limits_for(tile_works(), 0.5)) == :good
 }
 
 // At 36 t/h, the mill is full after 100 seconds, and each later one makes 0.01 t.
@@ -28,7 +28,7 @@ fn seconds_of_flour(tons: OrderTons, seconds_left: Size) -> (Size, List<Warning>
   plant = Plant { ..small_plant(), minerals: [flour, flour] }
   var circuit = Circuit.empty(plant)
   order = Order { recipe: recipe(soft: 100), tons, rate: 36 }
-  outcome = fill(edit circuit, plant, order, 0.5, seconds_left)
+  outcome = fill(edit circuit, plant, order, within(0.5), seconds_left)
   (outcome.seconds, outcome.warnings(plant))
 }
 
@@ -59,7 +59,7 @@ fn warnings_of(soft: Percent, rate: FeedRate, seconds_left: Size) -> List<Warnin
   plant = Plant { ..small_plant(), return_capacity: 50 }
   var circuit = Circuit.empty(plant)
   order = Order { recipe: recipe(soft), tons: 1000, rate }
-  fill(edit circuit, plant, order, 0.5, seconds_left).warnings(plant)
+  fill(edit circuit, plant, order, within(0.5), seconds_left).warnings(plant)
 }
 
 // The hard mineral runs away from 10 t/h. At 12, `run` has it overflow after 12 minutes.
@@ -76,6 +76,6 @@ test "an overflow that an order inherits counts from its own first second, if it
   var circuit = Circuit.empty(plant)
   _ = circuit.run(plant, recipe(soft: 0), 12, 60)
   order = Order { recipe: recipe(soft: 100), tons: 1, rate: 1 }
-  expect fill(edit circuit, plant, order, 0.5, 0).overflow_second is none
-  expect fill(edit circuit, plant, order, 0.5, 600).overflow_second == 1
+  expect fill(edit circuit, plant, order, within(0.5), 0).overflow_second is none
+  expect fill(edit circuit, plant, order, within(0.5), 600).overflow_second == 1
 }

@@ -1,11 +1,11 @@
 // Orders run back to back on one circuit, and where each mineral's feed ends up.
 import ./blend { Blend }
-import ./changeover { Tolerance }
 import ./circuit { Circuit }
 import ./order { Order, Outcome, fill }
 import ./orders_file { Request }
 import ./plant { FeedRate, Hours, Plant, mass_per_second }
 import ./recommend { Margin }
+import ./tolerance { Limits }
 import ./units { Mass }
 import ./works { Part, RecipeId, Works }
 
@@ -104,16 +104,11 @@ spec fn left_by(start: Circuit, plant: Plant, outcomes: [Outcome]) -> Circuit? {
 }
 
 // Each order's figures are true of the circuit as the earlier ones left it.
-spec fn ran_in_turn(
-  start: Circuit,
-  plant: Plant,
-  outcomes: [Outcome],
-  tolerance: Tolerance,
-) -> Bool {
+spec fn ran_in_turn(start: Circuit, plant: Plant, outcomes: [Outcome], limits: Limits) -> Bool {
   every at, outcome in outcomes {
     left_by(start, plant, outcomes[..at]) is some(circuit)
       and feed_for(plant, outcome.order) is some(feed)
-      and outcome.is_graded_from(circuit, plant, feed, tolerance)
+      and outcome.is_graded_from(circuit, plant, feed, limits)
       and outcome.has_first_overflow(circuit, plant, feed)
   }
 }
@@ -123,10 +118,10 @@ spec fn fed_during(plant: Plant, outcome: Outcome, mineral: Int) -> Int {
   outcome.seconds * (feed_for(plant, outcome.order)?.minerals.get(mineral)?.sum() else 0)
 }
 
-pub fn run(plant: Plant, orders: [Order], tolerance: Tolerance, hours: Hours) -> Plan {
+pub fn run(plant: Plant, orders: [Order], limits: Limits, hours: Hours) -> Plan {
   claim result.outcomes.size == orders.size
   claim every at, outcome in result.outcomes { outcome.order == orders[at] }
-  claim ran_in_turn(Circuit.empty(plant), plant, result.outcomes, tolerance)
+  claim ran_in_turn(Circuit.empty(plant), plant, result.outcomes, limits)
 
   // It keeps to the time available, and uses all of it before it leaves an order short.
   spec seconds = result.outcomes.sum(outcome => outcome.seconds)
@@ -152,7 +147,7 @@ pub fn run(plant: Plant, orders: [Order], tolerance: Tolerance, hours: Hours) ->
           == outcomes.sum(outcome => fed_during(plant, outcome, mineral))
     }
 
-    outcome = fill(edit circuit, plant, order, tolerance, seconds_left)
+    outcome = fill(edit circuit, plant, order, limits, seconds_left)
     seconds_left -= outcome.seconds
     outcomes.push(outcome)
   }

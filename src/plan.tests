@@ -1,11 +1,12 @@
 import ./model { Model, ModelOrder, tons }
 import ./plant { Recipe, Target }
-import ./samples { Sketch, Small, recipe, small_plant, split, tile_works }
+import ./samples { Sketch, Small, limits_for, recipe, small_plant, split, tile_works }
+import ./tolerance { Tolerance }
 import ./units { Percent, to_float }
 
 // Compares every figure of a plan with the model's. Only a tied second may be graded differently.
 fn expect_like_model(plant: Plant, orders: [Order], tolerance: Tolerance, hours: Hours) {
-  plan = run(plant, orders, tolerance, hours)
+  plan = run(plant, orders, limits_for(plant, tolerance), hours)
   var model = Model.empty(plant), seconds_left = hours * 3600, all = List<ModelOrder>()
   expect plan.outcomes.map(outcome => outcome.order) == orders
   for outcome in plan.outcomes {

@@ -20,8 +20,6 @@ pub data Mineral {
   feed: Split,
   // One for each sieve, for what stays on it.
   breakages: List<Breakage>,
-  // The least above 0 that any recipe in the file gives it, if one does.
-  least_percent: Percent? = none,
 }
 
 // `minerals` has a part for each of the plant's minerals, even those that the recipe leaves out.
@@ -65,28 +63,3 @@ pub fn mass_per_second(rate: FeedRate) -> Mass {
 }
 
 pub fn Recipe.has(self, mineral: Size) -> Bool { @minerals.percents[mineral] > 0 }
-
-// No recipe gives the mineral more than 0 and less than `least`, and one gives it just that.
-pub spec fn is_least_percent(least: Percent?, recipes: [Recipe], mineral: Int) -> Bool {
-  every recipe in recipes {
-    recipe.minerals.percents.get(mineral) is some(percent)
-      and (percent == 0 or least is some(lowest) and lowest <= percent)
-  }
-    and (least is none
-      or least != 0 and any recipe in recipes { recipe.minerals.percents.get(mineral) == least })
-}
-
-pub fn Plant.with_least_percents(take self) -> Plant {
-  claim every at, mineral in result.minerals {
-    is_least_percent(mineral.least_percent, result.recipes, at)
-  }
-
-  for at, edit mineral in @minerals { mineral.least_percent = least_percent(@recipes, at) }
-  self
-}
-
-fn least_percent(recipes: [Recipe], mineral: Size) -> Percent? {
-  claim is_least_percent(result, recipes, mineral)
-
-  recipes.map(recipe => recipe.minerals.percents[mineral]).filter(percent => percent > 0).min()
-}

@@ -1,7 +1,7 @@
 // Reads the Works from the technician's file, and checks every value in it. README.md has the
 // format.
 import ./breakage { Breakage, BreakageRate, Split }
-import ./plant { Mineral, Plant, Positive, Recipe, ReturnSeconds, Target, Tons, is_least_percent }
+import ./plant { Mineral, Plant, Positive, Recipe, ReturnSeconds, Target, Tons }
 import ./sections { Entry, Mistake, Section }
 import ./sieves { Opening, Sieves }
 import ./units { Hundredths, Millionths, Percent, parse_hundredths }
@@ -27,12 +27,6 @@ const target_keys: List<Text> = ["target_um", "target_residue_percent"]
 pub fn read(text: Str) -> Works { Works(read_plant(text)) }
 
 fn read_plant(text: Str) -> Plant {
-  claim if succeeds {
-    every at, mineral in result.minerals {
-      is_least_percent(mineral.least_percent, result.recipes, at)
-    }
-  }
-
   all = sections.parse(text)
   if all.first_where(section => not has_known_heading(section)) is some(unknown) {
     fail unknown.mistake("should be [circuit], [mineral NAME] or [recipe NAME]")
@@ -57,7 +51,7 @@ fn read_plant(text: Str) -> Plant {
     recipes: recipes.map(((section, shares)) => {
       Recipe { name: section.name, minerals: shares, target: read_target(section, circuit, sieves) }
     }),
-  }.with_least_percents()
+  }
 }
 
 fn has_known_heading(section: Section) -> Bool {

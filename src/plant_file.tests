@@ -2,16 +2,15 @@ import ./samples { Small, recipe, small_file, small_plant, tile_works_file }
 
 test "a file gives the plant that it describes" {
   target = Target { sieve: 2, residue: 40 }
-  expect read_plant(small_file)
-    == Plant {
-      ..small_plant(),
-      return_capacity: 50,
-      recipes: [
-        Recipe { ..recipe(soft: 50, target: target), name: "even" },
-        Recipe { ..recipe(soft: 100, target: target), name: "softest" },
-        Recipe { ..recipe(soft: 0, target: target), name: "hardest" },
-      ],
-    }.with_least_percents()
+  expect read_plant(small_file) == Plant {
+    ..small_plant(),
+    return_capacity: 50,
+    recipes: [
+      Recipe { ..recipe(soft: 50, target: target), name: "even" },
+      Recipe { ..recipe(soft: 100, target: target), name: "softest" },
+      Recipe { ..recipe(soft: 0, target: target), name: "hardest" },
+    ],
+  }
 }
 
 test "the bypass and the return line's capacity are optional" {

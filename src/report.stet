@@ -2,13 +2,14 @@
 import unicode { Align }
 import ./batch { Batch, can_meet_target }
 import ./blend { Blend }
-import ./changeover { Changeover, Stage, Tolerance, limit_on }
+import ./changeover { Changeover, Stage }
 import ./circuit { Reading }
 import ./order { Outcome, Warning }
 import ./plan { Balance, NoRate, Plan }
 import ./plant { Hours, Plant, Recipe, max_hours }
 import ./recommend { Advice, Attempt, Cutback }
 import ./runaway
+import ./tolerance { Tolerance, to_points }
 import ./trial { Trial }
 import ./units { Hundredths, Mass, to_float, ton }
 import ./works { Part }
@@ -136,11 +137,10 @@ fn stage(feed: Stage) -> Text { "{feed.recipe.name} at {plain(feed.rate)} t/h" }
 
 fn tolerances(part: Part, recipe: Recipe, tolerance: Tolerance) -> Text {
   var text = "±{plain(tolerance)} on each mineral's percentage"
-  percents = part.as_listed(recipe.minerals.percents, 0)
-  for at, mineral in part.listed_minerals() {
-    limit = limit_on(mineral, percents[at], tolerance)
-    if limit.units < tolerance.units * 10 {
-      text.add(", ±{limit.text().without_trailing_zeros()} on {mineral.name}'s")
+  names = part.listed_names()
+  for at, limit in part.listed_limits(recipe, tolerance) {
+    if limit < to_points(tolerance) {
+      text.add(", ±{limit.text().without_trailing_zeros()} on {names[at]}'s")
     }
   }
 
@@ -160,9 +160,7 @@ fn end_of_stage(plant: Plant, recipe: Recipe, trial: Trial) -> Text {
 
 // Each mineral's share of the product, from the change until the first clean minute.
 fn composition(part: Part, to: Stage, change: Changeover, mixed_minutes: Size) -> Text {
-  var rows: List<List<Text>> = [
-    labeled("Product, %", part.listed_minerals().map(mineral => mineral.name)),
-  ]
+  var rows: List<List<Text>> = [labeled("Product, %", part.listed_names())]
   rows.push(share_row(part, "at the change", change.before.last().product))
   for minutes in doubling_minutes(mixed_minutes + 1) {
     product = change.after.readings[minutes - 1].product
@@ -240,9 +238,10 @@ fn order_row(plant: Plant, label: Str, rate: Str, outcomes: [Outcome]) -> List<T
 
 fn plan_balance(part: Part, plan: Plan) -> Text {
   var rows: List<List<Text>> = [["Mineral", "Fed, t", "Good, t", "Off spec, t", "In circuit, t"]]
+  names = part.listed_names()
   unfed = Balance { fed: 0, good: 0, off_spec: 0, in_circuit: 0 }
   for at, balance in part.as_listed(plan.balances, unfed) {
-    var row: List<Text> = [part.listed_minerals()[at].name]
+    var row: List<Text> = [names[at]]
     for mass in [balance.fed, balance.good, balance.off_spec, balance.in_circuit] {
       row.push(tons(mass).to_fixed(3))
     }

@@ -3,6 +3,7 @@ import ./breakage { Breakage, BreakageRate, Split }
 import ./plant { Mineral, Plant, Recipe, Target }
 import ./plant_file
 import ./sieves { Opening, Sieves }
+import ./tolerance { Limits, Tolerance }
 import ./units { Hundredths, Percent }
 import ./works { whole_plant }
 
@@ -53,6 +54,14 @@ pub fn plant_with_grit(grit: Percent, rate: BreakageRate) -> Plant {
     ],
   }
 }
+
+// The limits for a plant whose recipes are all that there are.
+pub fn limits_for(plant: Plant, tolerance: Tolerance) -> Limits {
+  Limits(tolerance, plant.recipes, List.filled_by(plant.minerals.size, mineral => mineral))
+}
+
+// The limits for two minerals, when no other recipe has a little of either.
+pub fn within(tolerance: Tolerance) -> Limits { limits_for(small_plant(), tolerance) }
 
 pub type Small = Int where 0 <= it <= 4
 
@@ -105,7 +114,7 @@ pub fn Sketch.plant(self) -> Plant {
     return_seconds: 1 + 20 * @delay,
     minerals: @minerals[..mineral_count].map(sketch => sketch.mineral(sieve_count)),
     recipes: [Recipe { name: "any", minerals: by_weight(@recipe[..mineral_count]), target }],
-  }.with_least_percents()
+  }
 }
 
 // The example that comes with the program. It has three minerals and six sieves.

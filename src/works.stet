@@ -1,8 +1,9 @@
 // All that the plant file describes, and the part of it that a command runs. Each mineral costs
 // time in every second of a simulation, so a part leaves out those that are never fed.
 import ./breakage { Split }
-import ./plant { Mineral, Plant, Recipe }
+import ./plant { Plant, Recipe }
 import ./sections { Mistake }
+import ./tolerance { Limits, Points, Tolerance }
 
 // A mineral's position here isn't its position in a part. So the whole plant and its recipes stay
 // in this module, and other code can't mix the two up.
@@ -72,10 +73,10 @@ fn Works.fed_minerals(self, ids: [RecipeId]) -> List<Size> {
     result.has(mineral) == any id in ids { @recipe(id).minerals.percents[mineral] > 0 }
   }
 
-  List<Size>
-    .filled_by(@whole.minerals.size, mineral => mineral)
-    .filter(mineral => ids.any(id => @recipe(id).has(mineral)))
+  @all_minerals().filter(mineral => ids.any(id => @recipe(id).has(mineral)))
 }
+
+fn Works.all_minerals(self) -> List<Size> { List.filled_by(@whole.minerals.size, at => at) }
 
 // It has the name and the target of the one in the file, and its percentage of each fed mineral.
 spec fn is_same_recipe(recipe: Recipe, listed: Recipe, fed: [Size]) -> Bool {
@@ -94,8 +95,22 @@ pub fn Part.recipe(self, id: RecipeId) -> read Recipe {
   @plant.recipes[@ids.find(id) else panic("the part was made for this recipe")]
 }
 
+// The limits of the plant's minerals depend on all the file's recipes, and not just on its own.
+pub fn Part.limits(self, tolerance: Tolerance) -> Limits {
+  claim result.are_taken_from(tolerance, @works.whole.recipes, @fed)
+
+  Limits(tolerance, @works.whole.recipes, @fed)
+}
+
 // All the file's minerals, in its order, whether or not they're fed.
-pub fn Part.listed_minerals(self) -> [Mineral] { @works.whole.minerals }
+pub fn Part.listed_names(self) -> List<Text> { @works.whole.minerals.map(mineral => mineral.name) }
+
+// The limit of each of the file's minerals, while one of the part's recipes is being fed.
+pub fn Part.listed_limits(self, recipe: Recipe, tolerance: Tolerance) -> List<Points> {
+  limits = Limits(tolerance, @works.whole.recipes, @works.all_minerals())
+  percents = @as_listed(recipe.minerals.percents, 0)
+  List.filled_by(percents.size, mineral => limits.limit_on(mineral, percents[mineral]))
+}
 
 // A value for each of the file's minerals, from one for each of the plant's.
 pub fn Part.as_listed<T: Copy>(self, values: [T], unfed: T) -> List<T> {

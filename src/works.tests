@@ -16,6 +16,12 @@ test "a part has each recipe once, and only their minerals" {
   expect part.as_listed([1, 2], 0) == [0, 1, 2]
 }
 
+test "a part's limits come from all the file's recipes" {
+  works = plant_file.read(navy_file)
+  part = works.part([works.find_recipe("navy")])
+  expect part.limits(0.5).least_percents == [0.4, 50, 20]
+}
+
 test "leaving out the minerals that aren't fed changes no microgram of the rest" (sketch: Sketch) {
   whole = sketch.plant()
   (plant, recipe) = Works(whole).alone(RecipeId { position: 0 })
