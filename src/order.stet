@@ -1,12 +1,13 @@
 // Feeding the circuit until one order is filled, and grading each second's product on the way.
 import ./blend { Blend }
 import ./circuit { Circuit }
-import ./orders_file { OrderTons }
 import ./plant { FeedRate, Plant, Recipe, mass_per_second }
 import ./runaway
 import ./tolerance { Limits, is_on_recipe, is_within }
 import ./trial { is_carried, never_overflows }
-import ./units { Mass, ton }
+import ./units { Hundredths, Mass, ton }
+
+pub type OrderTons = Hundredths where 0.01 <= it <= 1_000_000
 
 pub data Order { recipe: Recipe, tons: OrderTons, rate: FeedRate }
 

@@ -1,8 +1,7 @@
 // Orders run back to back on one circuit, and where each mineral's feed ends up.
 import ./blend { Blend }
 import ./circuit { Circuit }
-import ./order { Order, Outcome, fill }
-import ./orders_file { Request }
+import ./order { Order, OrderTons, Outcome, fill }
 import ./plant { FeedRate, Hours, Plant, mass_per_second }
 import ./recommend { Margin }
 import ./tolerance { Limits }
@@ -12,6 +11,9 @@ import ./works { Part, RecipeId, Works }
 // The length of the runs that a plan's rates come from. A short plan still needs rates that can be
 // kept up. In a long one, rates near the runaway limit would settle too, but they waste far more.
 const usual_hours = 100
+
+// An order as it's written, which may leave its rate to be recommended.
+pub data Request { recipe: RecipeId, tons: OrderTons, rate: FeedRate? }
 
 pub data NoRate { recipe: Text }
 

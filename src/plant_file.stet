@@ -4,7 +4,7 @@ import ./breakage { Breakage, BreakageRate, Split }
 import ./plant { Mineral, Plant, Positive, Recipe, ReturnSeconds, Target, Tons }
 import ./sections { Entry, Mistake, Section }
 import ./sieves { Opening, Sieves }
-import ./units { Hundredths, Millionths, Percent, parse_hundredths }
+import ./units { Hundredths, Millionths, Percent }
 import ./works { Works }
 
 const circuit_keys: List<Text> = [
@@ -73,7 +73,7 @@ fn of_kind(all: [Section], kind: Str) -> List<Section> {
 
 fn read_sieves(entry: Entry) -> Sieves {
   openings = entry.value.words().map(word => {
-    parse_opening(word) else fail expected(entry, "a whole number of micrometers, from 1 up", word)
+    parse_opening(word) else fail entry.expected("a whole number of micrometers, from 1 up", word)
   })
 
   Sieves(openings) catch disorder {
@@ -87,7 +87,7 @@ fn read_sieves(entry: Entry) -> Sieves {
 
 fn read_sieve_position(entry: Entry, sieves: Sieves) -> Size {
   sieves.openings.find_where(opening => parse_opening(entry.value) == opening)
-    else fail expected(entry, "one of the sizes in sieves_um", entry.value)
+    else fail entry.expected("one of the sizes in sieves_um", entry.value)
 }
 
 fn read_mineral(section: Section, sieves: Sieves) -> Mineral {
@@ -144,7 +144,7 @@ fn wrong_total(percents: [Percent]) -> Text {
 fn read_rates(entry: Entry, count: Int) -> List<BreakageRate> {
   row(entry, count, "each sieve").map(word => {
     parse_rate(word)
-      else fail expected(entry, "a rate from 0 to 60, with up to 6 places after a point", word)
+      else fail entry.expected("a rate from 0 to 60, with up to 6 places after a point", word)
   })
 }
 
@@ -161,26 +161,26 @@ fn row(entry: Entry, count: Int, one_for: Str) -> List<Str> {
 fn read_percent(entry: Entry) -> Percent { percent_in(entry, entry.value) }
 
 fn percent_in(entry: Entry, word: Str) -> Percent {
-  Percent.of(number_in(entry, word)) else fail expected(entry, "0 to 100", word)
+  Percent.of(entry.number(word)) else fail entry.expected("0 to 100", word)
 }
 
 // A sieve that sent everything back would make no product at any feed rate.
 fn read_bypass(entry: Entry) -> Percent {
   percent = read_percent(entry)
-  if percent == 100 { fail expected(entry, "less than 100", entry.value) }
+  if percent == 100 { fail entry.expected("less than 100", entry.value) }
   percent
 }
 
 fn read_holdup(entry: Entry) -> Tons {
-  Tons.of(number_in(entry, entry.value)) else fail expected(entry, "0.01 to 1000", entry.value)
+  Tons.of(entry.number(entry.value)) else fail entry.expected("0.01 to 1000", entry.value)
 }
 
 fn read_positive(entry: Entry) -> Positive {
-  Positive.of(number_in(entry, entry.value)) else fail expected(entry, "more than 0", entry.value)
+  Positive.of(entry.number(entry.value)) else fail entry.expected("more than 0", entry.value)
 }
 
 fn read_return_seconds(entry: Entry) -> ReturnSeconds {
-  parse_seconds(entry.value) else fail expected(entry, "a whole number, from 1 up", entry.value)
+  parse_seconds(entry.value) else fail entry.expected("a whole number, from 1 up", entry.value)
 }
 
 fn parse_seconds(word: Str) -> ReturnSeconds? { ReturnSeconds.of(try word.to_int()) }
@@ -188,12 +188,3 @@ fn parse_seconds(word: Str) -> ReturnSeconds? { ReturnSeconds.of(try word.to_int
 fn parse_rate(word: Str) -> BreakageRate? { BreakageRate.of(try Millionths.read(word)) }
 
 fn parse_opening(word: Str) -> Opening? { Opening.of(try word.to_int()) }
-
-pub fn number_in(entry: Entry, word: Str) -> Hundredths {
-  parse_hundredths(word)
-    else fail expected(entry, "a number, with up to 2 places after a point", word)
-}
-
-pub fn expected(entry: Entry, wanted: Str, found: Str) -> Mistake {
-  entry.mistake("expected {wanted}, but found \"{found}\"")
-}

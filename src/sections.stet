@@ -1,4 +1,6 @@
-// The syntax of a plant file: `[kind name]` headings, `key = value` lines and `#` comments.
+// The syntax that the plant file and the orders file share: lines, `#` comments, `key = value`
+// entries and numbers. The plant file groups its entries under `[kind name]` headings.
+import ./units { Hundredths, parse_hundredths }
 
 // What's wrong with a file, in words for its author. It has no line if something is missing.
 pub data Mistake { line: Int?, message: Text }
@@ -78,4 +80,13 @@ pub fn Section.mistake(self, problem: Str) -> Mistake {
 
 pub fn Entry.mistake(self, problem: Str) -> Mistake {
   Mistake { line: @line, message: "{@key}: {problem}" }
+}
+
+pub fn Entry.expected(self, wanted: Str, found: Str) -> Mistake {
+  @mistake("expected {wanted}, but found \"{found}\"")
+}
+
+// `word` is the entry's value, or a word of it.
+pub fn Entry.number(self, word: Str) -> Hundredths {
+  parse_hundredths(word) else fail @expected("a number, with up to 2 places after a point", word)
 }
