@@ -94,7 +94,7 @@ fn answer(works: Works, command: Command, hours: Hours) -> Answer {
     :recommend(name, caution) => {
       (plant, recipe) = works.alone(works.find_recipe(name))
       advice = recommend.advise(plant, recipe, hours, caution.margin.value())
-      is_found = advice.best is not none
+      is_found = advice.recommended() is not none
       Answer { report: report.of_advice(plant, recipe, hours, advice), is_found }
     }
     :change(old_name, new_name, switch) => answer_change(works, old_name, new_name, switch, hours)

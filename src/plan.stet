@@ -90,7 +90,7 @@ fn recommended_rate(works: Works, id: RecipeId, hours: Hours, margin: Margin) ->
 // `recommend` command, and spends no time on the minerals that only the other orders have.
 fn rate_from_runs(works: Works, id: RecipeId, hours: Hours, margin: Margin) -> FeedRate? {
   (plant, recipe) = works.alone(id)
-  recommend.advise(plant, recipe, hours, margin).best?.rate
+  recommend.advise(plant, recipe, hours, margin).recommended()?.rate
 }
 
 // One second of an order's feed. It's none if that can't be worked out.

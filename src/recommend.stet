@@ -14,20 +14,35 @@ pub type Objection = unsteady(Verdict) | overflows | too_coarse
 // How the run at one rate ended.
 pub data Attempt { rate: FeedRate, last: Reading, objection: Objection? }
 
+fn Attempt.of(plant: Plant, recipe: Recipe, run: Trial) -> Attempt {
+  Attempt { rate: run.rate, last: run.last(), objection: objection_to(plant, recipe, run) }
+}
+
 pub fn Attempt.needed_more_time(self) -> Bool {
   @objection is some(:unsteady(verdict)) and verdict is not :runs_away
 }
 
 fn Attempt.was_too_fast(self) -> Bool { @objection is some(:overflows | :too_coarse) }
 
-pub data Advice {
-  // The rates that were tried in wide steps, from the highest down.
-  survey: List<Attempt> = [],
-  // The lowest rate that was refused above the best one. After a cutback, it can only be the
-  // lowered rate.
-  refused: Attempt? = none,
-  best: Trial? = none,
-  cutback: Cutback? = none,
+// `survey` has the rates that were tried in wide steps, from the highest down.
+pub data Advice { survey: List<Attempt>, finding: Finding }
+
+pub type Finding =
+  // With no margin, the highest rate, and the next one up if there is one.
+  | highest(run: Trial, next_up: Attempt?)
+  // The rate that a margin leaves.
+  | lowered(run: Trial, cutback: Cutback)
+  // The rate that a margin leaves failed its own run, so none is recommended.
+  | lowered_refused(attempt: Attempt, cutback: Cutback)
+  // The search found no rate, or the margin left less than 0.01 t/h of it.
+  | no_rate
+
+// The run at the rate to use, if there is one.
+pub fn Advice.recommended(self) -> read Trial? {
+  match @finding {
+    :highest(run, _) | :lowered(run, _) => run
+    :lowered_refused(_, _) | :no_rate => none
+  }
 }
 
 // A margin, and the rate that it was taken off.
@@ -36,18 +51,27 @@ pub data Cutback { margin: Margin, highest: FeedRate }
 // A slower feed takes longer to settle, so the lowered rate has to pass a run of its own.
 pub fn advise(plant: Plant, recipe: Recipe, hours: Hours, margin: Margin) -> Advice {
   spec searched = search(plant, recipe, hours)
-  claim if margin == 0 { identical(result, searched) }
   claim identical(result.survey, searched.survey)
 
+  // With no margin, it's just what the search found.
+  claim if margin == 0 {
+    match result.finding {
+      :highest(run, next_up) =>
+        identical(searched.best, run) and identical(searched.refused, next_up)
+      :no_rate => searched.best is none
+      :lowered(_, _) | :lowered_refused(_, _) => false
+    }
+  }
+
   // It's the highest rate that keeps the margin.
-  claim if result.best is some(best) {
+  claim if result.recommended() is some(best) {
     searched.best is some(highest)
       and is_under_by(margin, best.rate.units, highest.rate.units)
       and not is_under_by(margin, best.rate.units + 1, highest.rate.units)
   }
 
   // A margin only leaves no rate if even 0.01 t/h is too high, or the lowered rate fails its run.
-  claim if result.best is none and searched.best is some(highest) {
+  claim if result.recommended() is none and searched.best is some(highest) {
     if lowered(highest.rate, margin) is some(rate) {
       objection_to(plant, recipe, trial.from_empty(plant, recipe, rate, hours)) is not none
     } else {
@@ -56,7 +80,7 @@ pub fn advise(plant: Plant, recipe: Recipe, hours: Hours, margin: Margin) -> Adv
   }
 
   // No margin lets in a rate that the search would have refused.
-  claim if result.best is some(best) {
+  claim if result.recommended() is some(best) {
     feed = Blend.feed(plant, recipe, mass_per_second(best.rate))
     identical(best, trial.from_empty(plant, recipe, best.rate, hours))
       and is_safe(plant, recipe, best)
@@ -64,13 +88,21 @@ pub fn advise(plant: Plant, recipe: Recipe, hours: Hours, margin: Margin) -> Adv
       and trial.never_overflows(Circuit.empty(plant), plant, feed, hours * 3600)
   }
 
-  found = search(plant, recipe, hours)
-  if margin == 0 { return found }
-  highest = found.best?.rate else return found
+  Search { survey, best, refused } = search(plant, recipe, hours)
+  highest = take best else return Advice { survey, finding: :no_rate }
+  if margin == 0 {
+    return Advice { survey, finding: :highest(highest, refused) }
+  }
 
-  var advice = Advice { survey: found.survey, cutback: Cutback { margin, highest } }
-  if lowered(highest, margin) is some(rate) { _ = advice.try_rate(plant, recipe, rate, hours) }
-  advice
+  rate = lowered(highest.rate, margin) else return Advice { survey, finding: :no_rate }
+  cutback = Cutback { margin, highest: highest.rate }
+  run = trial.from_empty(plant, recipe, rate, hours)
+  attempt = Attempt.of(plant, recipe, run)
+  if attempt.objection is none {
+    Advice { survey, finding: :lowered(run, cutback) }
+  } else {
+    Advice { survey, finding: :lowered_refused(attempt, cutback) }
+  }
 }
 
 // The gap is at least the margin's share of the highest rate. Both are in hundredths of a t/h.
@@ -83,9 +115,17 @@ fn lowered(rate: FeedRate, margin: Margin) -> FeedRate? {
   FeedRate.of(Hundredths.units(rate.units * (hundred_percent - margin.units) / hundred_percent))
 }
 
+// What the search has found so far.
+data Search {
+  survey: List<Attempt> = [],
+  best: Trial? = none,
+  // The lowest rate that was refused above the best one.
+  refused: Attempt? = none,
+}
+
 // Rates that are too low are refused as well, as they don't settle in time. So this steps down from
 // the runaway limit until a rate is accepted, and only then narrows the gap by halves.
-fn search(plant: Plant, recipe: Recipe, hours: Hours) -> Advice {
+fn search(plant: Plant, recipe: Recipe, hours: Hours) -> Search {
   // What's recommended is a full run from empty at that very rate, and nothing between two runs.
   claim if result.best is some(best) {
     identical(best, trial.from_empty(plant, recipe, best.rate, hours))
@@ -105,41 +145,41 @@ fn search(plant: Plant, recipe: Recipe, hours: Hours) -> Advice {
     next.rate.units == best.rate.units + 1 and next.objection is not none
   }
 
-  var advice = Advice {}, rate = highest_rate_to_try(plant, recipe)
+  var found = Search {}, rate = highest_rate_to_try(plant, recipe)
   loop {
-    invariant advice.best is none
-    invariant if advice.refused is some(next) { rate < next.rate and next.objection is not none }
+    invariant found.best is none
+    invariant if found.refused is some(next) { rate < next.rate and next.objection is not none }
 
-    attempt = advice.try_rate(plant, recipe, rate, hours)
-    advice.survey.push(attempt)
+    attempt = found.try_rate(plant, recipe, rate, hours)
+    found.survey.push(attempt)
     if attempt.objection is none or attempt.objection == :unsteady(:filling) { break }
     rate = step_down(rate) else break
   }
 
   // One step can pass over all the good rates, from too fast to too slow to settle. If there are
   // any, the slowest rate that settles is among them, since it's the finest and sends back least.
-  if advice.best is none
-      and advice.survey.last_where(attempt => attempt.was_too_fast()) is some(above)
+  if found.best is none
+      and found.survey.last_where(attempt => attempt.was_too_fast()) is some(above)
       and slowest_steady_below(plant, recipe, above.rate, hours) is some(slowest) {
-    advice.refused = above
-    _ = advice.try_rate(plant, recipe, slowest, hours)
+    found.refused = above
+    _ = found.try_rate(plant, recipe, slowest, hours)
   }
 
-  while advice.untried_between() is some(between) {
-    invariant if advice.best is some(best) and advice.refused is some(next) {
+  while found.untried_between() is some(between) {
+    invariant if found.best is some(best) and found.refused is some(next) {
       best.rate < next.rate and next.objection is not none
     }
 
     // The best so far is always a run that could be recommended as it is.
-    invariant if advice.best is some(best) {
+    invariant if found.best is some(best) {
       identical(best, trial.from_empty(plant, recipe, best.rate, hours))
         and is_safe(plant, recipe, best)
     }
 
-    _ = advice.try_rate(plant, recipe, between, hours)
+    _ = found.try_rate(plant, recipe, between, hours)
   }
 
-  advice
+  found
 }
 
 spec fn is_safe(plant: Plant, recipe: Recipe, run: Trial) -> Bool {
@@ -173,7 +213,7 @@ fn slowest_steady_below(plant: Plant, recipe: Recipe, steady: FeedRate, hours: H
   if high < steady { high } else { none }
 }
 
-fn Advice.try_rate(
+fn Search.try_rate(
   edit self,
   plant: Plant,
   recipe: Recipe,
@@ -188,12 +228,12 @@ fn Advice.try_rate(
   }
 
   run = trial.from_empty(plant, recipe, rate, hours)
-  attempt = Attempt { rate, last: run.last(), objection: objection_to(plant, recipe, run) }
+  attempt = Attempt.of(plant, recipe, run)
   if attempt.objection is none { @best = run } else { @refused = attempt }
   attempt
 }
 
-fn Advice.untried_between(self) -> FeedRate? { halfway(try @best?.rate, try @refused?.rate) }
+fn Search.untried_between(self) -> FeedRate? { halfway(try @best?.rate, try @refused?.rate) }
 
 // It's none once the two are next to each other.
 fn halfway(low: FeedRate, high: FeedRate) -> FeedRate? {

@@ -6,12 +6,12 @@ import ./units { Percent }
 
 // The recommended rate, and what's wrong with the next one up.
 fn outcome(plant: Plant, hours: Hours, residue: Percent = 100) -> (FeedRate?, Objection?) {
-  advice = search(plant, recipe(soft: 0, target: Target { sieve: 2, residue }), hours)
-  if advice.best is some(best) and advice.refused is some(refused) {
+  found = search(plant, recipe(soft: 0, target: Target { sieve: 2, residue }), hours)
+  if found.best is some(best) and found.refused is some(refused) {
     expect refused.rate == best.rate + 0.01
   }
 
-  (advice.best?.rate, advice.refused?.objection)
+  (found.best?.rate, found.refused?.objection)
 }
 
 test "with nothing else in the way, it stops where the load no longer settles in time" {
@@ -88,7 +88,7 @@ test "a recommended rate can be kept up for much longer than it was tried" (
 ) {
   set_time_limit(120s)
   plant = sketch.plant()
-  if advise(plant, plant.recipes[0], 1, each(0, margin)).best is some(best) {
+  if advise(plant, plant.recipes[0], 1, each(0, margin)).recommended() is some(best) {
     var circuit = Circuit.empty(plant)
     later = circuit.run(plant, plant.recipes[0], best.rate, 300)[299].returned
     expect later <= best.last().returned + best.last().returned / 1000 + 1000
@@ -107,8 +107,9 @@ test "a margin is taken off exactly, and the rate is rounded down" {
 test "a margin gives a run at the lowered rate, and leaves the survey as it was" {
   plant = Plant { ..small_plant(), return_capacity: 5.04 }
   advice = advise(plant, recipe(soft: 0), 4, 10)
-  expect advice.best?.rate == 4.5 and advice.refused is none
-  expect advice.cutback == Cutback { margin: 10, highest: 5.01 }
+  expect advice.finding is :lowered(run, cutback)
+    and run.rate == 4.5
+    and cutback == Cutback { margin: 10, highest: 5.01 }
   expect advice.survey == search(plant, recipe(soft: 0), 4).survey
 }
 
@@ -121,9 +122,11 @@ fn expect_half_needs_longer(
 ) {
   plant = Plant { ..small_plant(), return_capacity }
   short = advise(plant, recipe(soft), 2, 50)
-  expect short.best?.rate is none and short.cutback is not none
-  expect short.refused?.rate == half and short.refused?.objection == :unsteady(verdict)
-  expect advise(plant, recipe(soft), 3, 50).best?.rate == half
+  expect short.recommended() is none
+  expect short.finding is :lowered_refused(attempt, _)
+    and attempt.rate == half
+    and attempt.objection == :unsteady(verdict)
+  expect advise(plant, recipe(soft), 3, 50).recommended()?.rate == half
 }
 
 test "a lowered rate isn't recommended until the run is long enough for it to settle too" {

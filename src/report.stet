@@ -42,24 +42,29 @@ pub fn of_run(plant: Plant, recipe: Recipe, trial: Trial) -> Text {
 
 pub fn of_advice(plant: Plant, recipe: Recipe, hours: Hours, advice: Advice) -> Text {
   var rows = List<List<Text>>()
-  if advice.best is some(best) {
-    rows.push(["Recommended", "{best.rate} t/h"])
-    if advice.cutback is some(cutback) { rows.push(["Margin", margin(cutback)]) }
-    if advice.refused is some(next) {
-      rows.push(["Next rate up", "{next.rate} t/h: {how_it_ended(next)}"])
+  match advice.finding {
+    :highest(run, next_up) => {
+      rows.push(["Recommended", "{run.rate} t/h"])
+      if next_up is some(next) { rows.push(["Next rate up", verdict_on(next)]) }
     }
+    :lowered(run, cutback) => {
+      rows.push(["Recommended", "{run.rate} t/h"])
+      rows.push(["Margin", margin(cutback)])
+    }
+    :lowered_refused(attempt, cutback) => {
+      rows.push(["Recommended", "none of the rates tried"])
+      rows.push(["Margin", "{margin(cutback)} is {verdict_on(attempt)}"])
+    }
+    :no_rate => rows.push(["Recommended", "none of the rates tried"])
+  }
 
-    rows.append(end_of_run(plant, recipe, best))
+  if advice.recommended() is some(run) {
+    rows.append(end_of_run(plant, recipe, run))
   } else {
-    rows.push(["Recommended", "none of the rates tried"])
-    var needed_more_time = advice.survey.any(attempt => attempt.needed_more_time())
-    if advice.cutback is some(cutback) and advice.refused is some(lowered) {
-      rows.push(["Margin", "{margin(cutback)} is {lowered.rate} t/h: {how_it_ended(lowered)}"])
-      if lowered.needed_more_time() { needed_more_time = true }
-    }
-
     rows.push(["Runaway limit", runaway_limit(plant, recipe)])
     rows.push(["Target", target(plant, recipe)])
+    needed_more_time = advice.survey.any(attempt => attempt.needed_more_time())
+      or advice.finding is :lowered_refused(lowered, _) and lowered.needed_more_time()
     if needed_more_time and hours < max_hours and can_meet_target(plant, recipe) {
       rows.push(["Hint", longer_run_hint])
     }
@@ -68,6 +73,8 @@ pub fn of_advice(plant: Plant, recipe: Recipe, hours: Hours, advice: Advice) -> 
   title = "Feed rate for {recipe.name}, from runs of {hours} h\n"
   [title, facts(rows), survey(plant, recipe, advice.survey)].join("\n")
 }
+
+fn verdict_on(attempt: Attempt) -> Text { "{attempt.rate} t/h: {how_it_ended(attempt)}" }
 
 fn margin(cutback: Cutback) -> Text { "{plain(cutback.margin)}% under {cutback.highest} t/h" }
 
