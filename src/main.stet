@@ -4,6 +4,7 @@ import io
 import system
 import ./batch
 import ./changeover { Stage }
+import ./hint
 import ./orders_file
 import ./plan
 import ./plant { Hours }
@@ -94,8 +95,9 @@ fn answer(works: Works, command: Command, hours: Hours) -> Answer {
     :recommend(name, caution) => {
       (plant, recipe) = works.alone(works.find_recipe(name))
       advice = recommend.advise(plant, recipe, hours, caution.margin.value())
+      suggestion = hint.for_advice(plant, recipe, hours, advice)
       is_found = advice.recommended() is not none
-      Answer { report: report.of_advice(plant, recipe, hours, advice), is_found }
+      Answer { report: report.of_advice(plant, recipe, hours, advice, suggestion), is_found }
     }
     :change(old_name, new_name, switch) => answer_change(works, old_name, new_name, switch, hours)
     :plan(file, planning) => answer_plan(works, io.read_text(file.path()), planning, hours)
@@ -115,8 +117,9 @@ fn answer_change(
   to = Stage { recipe: part.recipe(new_id), rate: (switch.new_rate else switch.rate).value() }
   tolerance = switch.tolerance.value()
   change = changeover.run(part.plant, from, to, part.limits(tolerance), hours)
+  suggestion = hint.for_change(part.plant, from, to, hours, change)
   is_found = change.mixed is not none
-  Answer { report: report.of_change(part, from, to, tolerance, hours, change), is_found }
+  Answer { report: report.of_change(part, from, to, tolerance, change, suggestion), is_found }
 }
 
 fn answer_plan(works: Works, orders_text: Str, planning: Planning, hours: Hours) -> Answer {

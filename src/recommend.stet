@@ -18,10 +18,6 @@ fn Attempt.of(plant: Plant, recipe: Recipe, run: Trial) -> Attempt {
   Attempt { rate: run.rate, last: run.last(), objection: objection_to(plant, recipe, run) }
 }
 
-pub fn Attempt.needed_more_time(self) -> Bool {
-  @objection is some(:unsteady(verdict)) and verdict is not :runs_away
-}
-
 fn Attempt.was_too_fast(self) -> Bool { @objection is some(:overflows | :too_coarse) }
 
 // `survey` has the rates that were tried in wide steps, from the highest down.

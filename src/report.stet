@@ -1,20 +1,19 @@
 // Puts results into words and tables. Floats are used here only to show them.
 import unicode { Align }
-import ./batch { Batch, can_meet_target }
+import ./batch { Batch }
 import ./blend { Blend }
 import ./changeover { Changeover, Stage }
 import ./circuit { Reading }
+import ./hint { Hint }
 import ./order { Outcome, Warning }
 import ./plan { Balance, NoRate, Plan }
-import ./plant { Hours, Plant, Recipe, max_hours }
+import ./plant { Hours, Plant, Recipe }
 import ./recommend { Advice, Attempt, Cutback }
 import ./runaway
 import ./tolerance { Tolerance, to_points }
 import ./trial { Trial }
 import ./units { Hundredths, Mass, to_float, ton }
 import ./works { Part }
-
-const longer_run_hint = "a longer run (--hours) may settle"
 
 pub fn of_batch(plant: Plant, recipe: Recipe, batch: Batch) -> Text {
   time = duration(batch.seconds)
@@ -40,7 +39,7 @@ pub fn of_run(plant: Plant, recipe: Recipe, trial: Trial) -> Text {
   parts.join("\n")
 }
 
-pub fn of_advice(plant: Plant, recipe: Recipe, hours: Hours, advice: Advice) -> Text {
+pub fn of_advice(plant: Plant, recipe: Recipe, hours: Hours, advice: Advice, hint: Hint?) -> Text {
   var rows = List<List<Text>>()
   match advice.finding {
     :highest(run, next_up) => {
@@ -63,12 +62,9 @@ pub fn of_advice(plant: Plant, recipe: Recipe, hours: Hours, advice: Advice) -> 
   } else {
     rows.push(["Runaway limit", runaway_limit(plant, recipe)])
     rows.push(["Target", target(plant, recipe)])
-    needed_more_time = advice.survey.any(attempt => attempt.needed_more_time())
-      or advice.finding is :lowered_refused(lowered, _) and lowered.needed_more_time()
-    if needed_more_time and hours < max_hours and can_meet_target(plant, recipe) {
-      rows.push(["Hint", longer_run_hint])
-    }
   }
+
+  if hint is some(given) { rows.push(["Hint", given.words]) }
 
   title = "Feed rate for {recipe.name}, from runs of {hours} h\n"
   [title, facts(rows), survey(plant, recipe, advice.survey)].join("\n")
@@ -106,8 +102,8 @@ pub fn of_change(
   from: Stage,
   to: Stage,
   tolerance: Tolerance,
-  hours: Hours,
   change: Changeover,
+  hint: Hint?,
 ) -> Text {
   plant = part.plant
   title = "Changing from {stage(from)} to {stage(to)}\n"
@@ -125,19 +121,11 @@ pub fn of_change(
     rows.push(["Return line", "overflows {duration(minutes * 60)} after the change"])
   }
 
-  if change.mixed is some(mixed) {
-    [title, facts(rows), composition(part, to, change, mixed.minutes)].join("\n")
-  } else {
-    if [from, to].any(feed => runaway.limit(plant, feed.recipe) == 0.0) {
-      rows.push(["Hint", "no rate settles, since some coarse material never breaks"])
-    } else if change.before.verdict is :runs_away or change.after.verdict is :runs_away {
-      rows.push(["Hint", "recommend finds a rate that settles"])
-    } else if hours < max_hours {
-      rows.push(["Hint", longer_run_hint])
-    }
+  if hint is some(given) { rows.push(["Hint", given.words]) }
 
-    [title, facts(rows)].join("\n")
-  }
+  var parts: List<Text> = [title, facts(rows)]
+  if change.mixed is some(mixed) { parts.push(composition(part, to, change, mixed.minutes)) }
+  parts.join("\n")
 }
 
 fn stage(feed: Stage) -> Text { "{feed.recipe.name} at {plain(feed.rate)} t/h" }
@@ -289,8 +277,8 @@ fn judged_residue(recipe: Recipe, product: Blend) -> Text {
 }
 
 fn runaway_limit(plant: Plant, recipe: Recipe) -> Text {
+  if runaway.is_certain(plant, recipe) { return "0 t/h, since some coarse material never breaks" }
   limit = runaway.limit(plant, recipe)
-  if limit == 0.0 { return "0 t/h, since some coarse material never breaks" }
   if limit.is_finite() {
     "{limit.to_fixed(2)} t/h"
   } else {

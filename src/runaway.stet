@@ -18,6 +18,9 @@ pub fn limit(plant: Plant, recipe: Recipe) -> F64 {
   60.0 * to_float(plant.holdup) / minutes
 }
 
+// Whether some coarse material never breaks, so that even the slowest feed runs away.
+pub fn is_certain(plant: Plant, recipe: Recipe) -> Bool { limit(plant, recipe) == 0.0 }
+
 // Floats can put the limit a hair too high, which mustn't let in a rate that's exactly at it.
 const rounding_allowance = 1e-12
 
