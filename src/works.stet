@@ -44,10 +44,12 @@ pub fn Works.part(self, wanted: [RecipeId]) -> Part {
 
   // Each mineral that's fed is kept as it is, and no other.
   claim result.fed == @fed_minerals(result.ids)
-  claim every id: RecipeId { result.ids.has(id) == wanted.has(id) }
   claim result.plant.minerals.size == result.fed.size
     and every at, mineral in result.fed { result.plant.minerals[at] == @whole.minerals[mineral] }
 
+  // So is each recipe that's wanted, apart from the minerals that are left out.
+  claim every id: RecipeId { result.ids.has(id) == wanted.has(id) }
+  claim result.plant.recipes.size == result.ids.size
   claim every id in wanted { is_same_recipe(result.recipe(id), @recipe(id), result.fed) }
 
   ids = Set.of(wanted).keys()
@@ -70,7 +72,10 @@ pub fn Works.alone(self, id: RecipeId) -> (Plant, Recipe) {
 fn Works.fed_minerals(self, ids: [RecipeId]) -> List<Size> {
   claim every mineral in result { mineral < @whole.minerals.size }
   claim every mineral in 0..@whole.minerals.size {
-    result.has(mineral) == any id in ids { @recipe(id).minerals.percents[mineral] > 0 }
+    result.has(mineral) == any id in ids {
+      @whole.recipes.get(id.position)?.minerals.percents.get(mineral) is some(percent)
+        and percent > 0
+    }
   }
 
   @all_minerals().filter(mineral => ids.any(id => @recipe(id).has(mineral)))
