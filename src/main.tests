@@ -1,9 +1,11 @@
 // These tests run the real main on a simulated machine, where "plant" is the samples' small file.
 import server/scenarios { CommandResult, run_command, start_command, write_file }
-import ./samples {
-  Small, blue_file, floor_target, navy_file, small_file, spare_mineral, tile_works_file,
-  trickle_file, two_bodies_file,
+import ./sample_files {
+  blue_file, each_patchy_file, edited, floor_target, lumpy_sand_file, navy_file, powders_file,
+  small_file, spare_mineral, trickle_file, two_bodies_file, unbreakable_file,
+  unreachable_target_file, with_blues,
 }
+import ./samples { Small, tile_works_file }
 import ./units { Percent, to_float }
 
 fn with_plant(text: Str, scene: fn()) {
@@ -48,22 +50,21 @@ test "batch gives the fineness that it got to when the time is up" with scenario
     all together       0.00    0.01   9.00
 
     """
-  plant = navy_file.replace("0.12 0.08", "0.12 0").replace("= 26", "= 5")
-  with_plant(plant, () => {
+  with_plant(with_blues(unreachable_target_file), () => {
     expect run_command("plant batch blue --hours 1")
       == CommandResult { exit_code: 1, stdout: report }
   })
 }
 
 test "a larger batch takes as long, and less energy for each ton" with scenarios {
-  with_plant(small_file.replace("holdup_t = 1", "holdup_t = 4"), () => {
+  with_plant(edited(small_file, ["holdup_t = 4"]), () => {
     report = run_command("plant batch even").stdout
     expect report.contains("Grinding time  4 min 15 s\nEnergy         1.77 kWh/t\n")
   })
 }
 
 test "batch says so if the target is out of reach" with scenarios {
-  with_plant(small_file.replace("0.25 0.25 0.25", "0 0 0"), () => {
+  with_plant(unbreakable_file, () => {
     result = run_command("plant batch hardest --hours 1")
     expect result.exit_code == 1
     expect result.stdout.contains("Grinding time  target not reached in 1 h\n")
@@ -229,7 +230,7 @@ test "run gives no grinding time until it's steady" with scenarios {
     ("100 0 0 0", "plant run hardest --rate 5 --hours 1", "load still growing"),
     ("0 0 100 0", "plant run hardest --rate 1.1 --hours 1", "not yet settled"),
   )
-  with_plant(small_file.replace("100 0 0 0", feed), () => {
+  with_plant(edited(small_file, ["feed_percent = {feed}"]), () => {
     report = run_command(command).stdout
     expect report.contains("At the end     {verdict}\n") and report.contains("Grinding time  -\n")
     expect not report.contains(" min\n")
@@ -237,14 +238,14 @@ test "run gives no grinding time until it's steady" with scenarios {
 }
 
 test "run says when the product misses the target" with scenarios {
-  with_plant(small_file.replace("percent = 40", "percent = 21.79"), () => {
+  with_plant(edited(small_file, ["target_residue_percent = 21.79"]), () => {
     report = run_command("plant run even --rate 8 --hours 4").stdout
     expect report.contains("Residue        21.80%, which misses the target\n")
   })
 }
 
 test "run lasts 100 hours, and its mass balance lists even a trace of a mineral" with scenarios {
-  with_plant(small_file.replace("hard = 50\nsoft = 50", "hard = 0.01\nsoft = 99.99"), () => {
+  with_plant(edited(small_file, ["hard = 0.01", "soft = 99.99"], "[recipe even]"), () => {
     report = run_command("plant run even --rate 10").stdout
     expect report.starts_with("Feeding even at 10 t/h for 100 h, from empty\n")
     expect report.contains("\nsoft     999.900 ") and report.contains("\nhard       0.100 ")
@@ -280,7 +281,7 @@ test "recommend gives a rate, what limits it, and the rates that it tried" with 
 }
 
 test "recommend exits with 1 if no rate settles" with scenarios {
-  with_plant(small_file.replace("return_seconds = 30", "return_seconds = 3600"), () => {
+  with_plant(edited(small_file, ["return_seconds = 3600"]), () => {
     result = run_command("plant recommend even --hours 1")
     expect result.exit_code == 1
     expect result.stdout.contains("Recommended    none of the rates tried\n")
@@ -289,7 +290,7 @@ test "recommend exits with 1 if no rate settles" with scenarios {
 }
 
 test "recommend doesn't suggest a longer run when that can't help" with scenarios {
-  with_plant(small_file.replace("0.25 0.25 0.25", "0 0 0"), () => {
+  with_plant(unbreakable_file, () => {
     result = run_command("plant recommend hardest --hours 1")
     expect result.exit_code == 1 and not result.stdout.contains("Hint")
   })
@@ -371,23 +372,17 @@ test "recommend doesn't suggest a longer run if too much never breaks" with scen
          0.09           0.00           -  mill still filling
 
     """
-  with_plant(two_bodies_file.replace("0.12 0.08", "0.12 0").replace("= 26", "= 5"), () => {
+  with_plant(unreachable_target_file, () => {
     expect run_command("plant recommend wall --hours 20")
       == CommandResult { exit_code: 1, stdout: report }
   })
-}
-
-// The small file, with each choice of the hard mineral's size classes that never break.
-fn each_patchy_file() -> Text {
-  rates = [each(2, 0), each(2, 0), each(2, 0)].map(rate => "{rate}").join(" ")
-  small_file.replace("0.25 0.25 0.25", rates)
 }
 
 test "recommend suggests a longer run just where some rate could settle on target" with scenarios {
   set_time_limit(120s)
 
   // Nothing settles in an hour with so slow a return line.
-  plant = each_patchy_file().replace("return_seconds = 30", "return_seconds = 3600")
+  plant = edited(each_patchy_file(), ["return_seconds = 3600"])
 
   // If only its last class never breaks, 60% of the hard mineral stays there.
   recipe = each(
@@ -407,26 +402,23 @@ test "recommend suggests a longer run just where some rate could settle on targe
 
 test "recommend names the target when that's what limits the rate" with scenarios {
   // The hard mineral leaves 24% at 5 t/h.
-  with_plant(small_file.replace("percent = 40", "percent = 24.02"), () => {
+  with_plant(edited(small_file, ["target_residue_percent = 24.02"]), () => {
     report = run_command("plant recommend hardest --hours 4").stdout
     expect report.contains("Recommended    5.00 t/h\nNext rate up   5.01 t/h: product too coarse\n")
   })
 }
 
 test "the report explains a runaway limit of zero, or none at all" (is_fine: Bool) with scenarios {
-  unbreakable = small_file.replace("0.25 0.25 0.25", "0 0 0")
-  with_plant(
-    if is_fine { unbreakable.replace("100 0 0 0", "0 0 0 100") } else { unbreakable },
-    () => {
-      expect run_command("plant recommend even --hours 1").stdout.contains(
-        if is_fine {
-          "Runaway limit  none, since all the feed passes the cut\n"
-        } else {
-          "Runaway limit  0 t/h, since some coarse material never breaks\n"
-        }
-      )
-    },
-  )
+  all_fine = edited(unbreakable_file, ["feed_percent = 0 0 0 100"])
+  with_plant(if is_fine { all_fine } else { unbreakable_file }, () => {
+    expect run_command("plant recommend even --hours 1").stdout.contains(
+      if is_fine {
+        "Runaway limit  none, since all the feed passes the cut\n"
+      } else {
+        "Runaway limit  0 t/h, since some coarse material never breaks\n"
+      }
+    )
+  })
 }
 
 test "recommend with a margin describes the lowered rate" with scenarios {
@@ -556,7 +548,7 @@ test "the largest margin halves the rate" with scenarios {
         13.10           2.38       16.61  steady, and on target
 
     """
-  with_plant(two_bodies_file.replace("per_h = 15", "per_h = 2.5"), () => {
+  with_plant(edited(two_bodies_file, ["return_capacity_t_per_h = 2.5"]), () => {
     expect run_command("plant recommend wall --margin 50 --hours 30")
       == CommandResult { stdout: report }
   })
@@ -613,7 +605,7 @@ test "a margin isn't shown if there's no highest rate" with scenarios {
          0.01           0.00           -  runs away
 
     """
-  with_plant(two_bodies_file.replace("0.2 0.12 0.08", "0 0.12 0.08"), () => {
+  with_plant(lumpy_sand_file, () => {
     expect run_command("plant recommend wall --hours 5 --margin 5")
       == CommandResult { exit_code: 1, stdout: report }
   })
@@ -631,7 +623,7 @@ test "recommend exits with 1 if the margin leaves less than 0.01 t/h" with scena
 
 test "recommend says why it refuses a lowered rate, and suggests a longer run" with scenarios {
   // All the feed is fine, so 1,000 t/h is steady once it has filled the mill, which half can't do.
-  plant = small_file.replace("100 0 0 0", "0 0 0 100").replace("holdup_t = 1", "holdup_t = 600")
+  plant = edited(small_file, ["feed_percent = 0 0 0 100", "holdup_t = 600"])
   report = """
     Feed rate for even, from runs of 1 h
 
@@ -757,10 +749,8 @@ test "change lists each limit that's under the tolerance, in the file's order" w
     ("wall wall --tolerance 0.04", "±0.04 on each mineral's percentage"),
     ("wall navy", "±0.5 on each mineral's percentage, ±0.2 on stain's"),
   )
-  plant = blue_file
-    .replace("clay = 80\nsand = 20", "clay = 97\nsand = 3")
-    .replace("79.6", "79.55")
-    .replace("stain = 0.4", "stain = 0.45")
+  less_sand = edited(blue_file, ["clay = 97", "sand = 3"], "[recipe wall]")
+  plant = edited(less_sand, ["clay = 79.55", "stain = 0.45"], "[recipe blue]")
   with_plant(plant + "[recipe navy]\nstain = 2\nsand = 5\nclay = 93", () => {
     report = run_command("plant change {options} --rate 10 --hours 1").stdout
     expect report.contains("\nTolerance     {row}\n")
@@ -829,7 +819,7 @@ test "change says so if no rate can settle" with scenarios {
     Hint          no rate settles, since some coarse material never breaks
 
     """
-  with_plant(two_bodies_file.replace("0.2 0.12 0.08", "0 0.12 0.08"), () => {
+  with_plant(lumpy_sand_file, () => {
     expect run_command("plant change wall 'floor tile' --rate 7 --hours 10")
       == CommandResult { exit_code: 1, stdout: report }
   })
@@ -838,7 +828,7 @@ test "change says so if no rate can settle" with scenarios {
 test "after a runaway, change points to recommend just where that finds both rates" with scenarios {
   set_time_limit(120s)
   (from, to) = (each("softest", "hardest"), each("softest", "hardest"))
-  with_plant(each_patchy_file().replace("percent = 40", "percent = 100"), () => {
+  with_plant(edited(each_patchy_file(), ["target_residue_percent = 100"]), () => {
     finds_both = [from, to].all(name => {
       run_command("plant recommend {name} --hours 1").exit_code == 0
     })
@@ -865,7 +855,7 @@ test "change gives no time after a runaway, even if the new recipe settles" with
 
 test "change reports an overflow under the old recipe, though the new one has none" with scenarios {
   // At 27 t/h, 56 t/h comes back. A quick return line is down to 39 a second after the change.
-  with_plant(small_file.replace("return_seconds = 30", "return_seconds = 1"), () => {
+  with_plant(edited(small_file, ["return_seconds = 1"]), () => {
     overflow = "Return line    overflows after 5 min\n"
     expect run_command("plant run softest --rate 27 --hours 4").stdout.contains(overflow)
 
@@ -877,7 +867,7 @@ test "change reports an overflow under the old recipe, though the new one has no
 
 test "change reports an overflow that lasts a second into the new recipe" with scenarios {
   // At 30 t/h, 90 t/h comes back, and 69 still does a second after the change.
-  with_plant(small_file.replace("return_seconds = 30", "return_seconds = 1"), () => {
+  with_plant(edited(small_file, ["return_seconds = 1"]), () => {
     overflow = "Return line    overflows after 3 min\n"
     expect run_command("plant run softest --rate 30 --hours 4").stdout.contains(overflow)
 
@@ -890,10 +880,9 @@ test "change reports an overflow that lasts a second into the new recipe" with s
 test "change reports an overflow that's over within a minute" with scenarios {
   // The new feed is all fine. It flushes the coarse quarter of the mill into the return line at
   // over 100 t/h, until that has been ground.
-  plant = small_file
-    .replace("return_seconds = 30", "return_seconds = 1")
-    .replace("soft]\nfeed_percent = 100 0 0 0", "soft]\nfeed_percent = 0 0 0 100")
-    .replace("0.25 0.25 0.25", "4 4 4")
+  quick_return = edited(small_file, ["return_seconds = 1"])
+  with_powder = edited(quick_return, ["feed_percent = 0 0 0 100"], "[mineral soft]")
+  plant = edited(with_powder, ["breakage_per_minute = 4 4 4"], "[mineral hard]")
   with_plant(plant, () => {
     report = run_command("plant change hardest softest --rate 40 --new-rate 400 --hours 1").stdout
     expect report.contains("Return line   overflows 1 min after the change\n")
@@ -953,7 +942,7 @@ test "a recipe's own target gives every answer that it would as the circuit's" w
     "change 'floor tile' 'floor tile' --rate 7 --hours 8",
   )
   with_plant(two_bodies_file + floor_target, () => {
-    write_file("same", two_bodies_file.replace("um = 63", "um = 125").replace("= 26", "= 8.5"))
+    write_file("same", edited(two_bodies_file, floor_target.lines()))
     write_file("other", two_bodies_file)
     result = run_command("plant {command}")
     expect result == run_command("same {command}") and result != run_command("other {command}")
@@ -1036,7 +1025,7 @@ test "plan doesn't feed faster just because it has more time" with scenarios {
     """
 
   // Neither the target nor the return line limits this plant's rate.
-  plant = two_bodies_file.replace("cut_um = 250", "cut_um = 63").replace("return_capacity", "#")
+  plant = edited(two_bodies_file, ["cut_um = 63"]).replace("return_capacity", "# return_capacity")
   expect_plan(plant, "wall = 40\n", "--hours 168", CommandResult { stdout: report })
 }
 
@@ -1044,10 +1033,11 @@ test "plan has no rate if the margin leaves nothing, or one that doesn't settle"
   set_time_limit(120s)
 
   // Only the target limits this mill, to about 15 t/h. Half of that takes 133 hours to fill it.
-  slow_to_fill = small_file
-    .replace("holdup_t = 1", "holdup_t = 1000")
-    .replace("100 0 0 0", "0 0 100 0")
-    .replace("percent = 40", "percent = 0.1")
+  slow_to_fill = edited(small_file, [
+    "holdup_t = 1000",
+    "feed_percent = 0 0 100 0",
+    "target_residue_percent = 0.1",
+  ])
   with_plant(each(trickle_file, slow_to_fill), () => {
     write_file("orders", "hardest = 0.01")
     expect run_command("plant plan orders").exit_code == 0
@@ -1113,21 +1103,6 @@ test "plan counts blue without its stain as mixed, and wall with it" with scenar
     """
   orders = "wall = 20 at 13.7\nblue = 5 at 13.7\nwall = 5 at 13.7\n"
   expect_plan(blue_file, orders, "", CommandResult { stdout: report })
-}
-
-// Two powders, of which nothing is sent back. Each recipe has its own percentage of the second.
-fn powders_file(stains: [Percent]) -> Text {
-  var file = copy small_file.cut_text("[mineral").0
-  for name in ["body", "stain"] {
-    file.add("[mineral {name}]\nfeed_percent = 0 0 0 100\nbreakage_per_minute = 1 1 1\n")
-    file.add("split 500 = 0 0 100\nsplit 125 = 0 100\nsplit 63 = 100\n")
-  }
-
-  for at, stain in stains {
-    file.add("[recipe r{at}]\nbody = {100 - stain}\nstain = {stain}\n")
-  }
-
-  file
 }
 
 const stain_percents: [Percent; 5] = [0, 0.01, 0.45, 4.99, 5]
@@ -1201,7 +1176,7 @@ test "plan takes a stain's limit from a recipe that isn't ordered" with scenario
 
 test "plan names only the first order that no rate can be recommended for" with scenarios {
   expect_plan(
-    two_bodies_file.replace("0.2 0.12 0.08", "0 0.12 0.08") + floor_target,
+    lumpy_sand_file + floor_target,
     "wall = 5 at 10\nfloor tile = 5\nwall = 5\n",
     "",
     CommandResult { exit_code: 1, stdout: "No rate can be recommended for floor tile\n" },
@@ -1306,14 +1281,14 @@ test "plan names the file that's at fault, before it looks for any rate" with sc
     ("wall = 5\nroof = 5", `orders:2: there's no recipe "roof", only wall, floor tile`),
     ("# nothing yet", "orders: there are no orders"),
   )
-  expect_plan(two_bodies_file.replace("0.2 0.12 0.08", "0 0.12 0.08"), orders, "", refusal(message))
+  expect_plan(lumpy_sand_file, orders, "", refusal(message))
 }
 
 test "plan refuses a missing orders file, a bad plant and a bad tolerance" with scenarios {
   with_plant(small_file, () => {
     expect run_command("plant plan absent") == refusal("absent: no such file or folder")
     write_file("orders", "even = 1 at 8")
-    write_file("other", small_file.replace("500 125 63", "500 125 125"))
+    write_file("other", edited(small_file, ["sieves_um = 500 125 125"]))
     expect run_command("other plan orders") == refusal("other:2: sieves_um: 125 is given twice")
     expect run_command("plant plan orders --tolerance 0")
       == refusal("--tolerance must be 0.01 to 100 (see --help)")
@@ -1350,7 +1325,7 @@ test "a rate of 1.000, which is a thousand in Spanish, isn't run as 1 t/h" with 
 test "every option reads a number just as the file does" with scenarios {
   number = "{each("2", "2.5", "2.25")}{each("", "0", "1", ".000", ",000")}"
   with_plant(small_file, () => {
-    write_file("other", small_file.replace("holdup_t = 1", "holdup_t = {number}"))
+    write_file("other", edited(small_file, ["holdup_t = {number}"]))
     write_file("orders", "even = 0.01 at 8")
     is_refused = run_command("other batch even").exit_code == 2
     for options in [
@@ -1368,7 +1343,7 @@ test "every option reads a number just as the file does" with scenarios {
 }
 
 test "a duplicate sieve is refused, with its line" with scenarios {
-  with_plant(small_file.replace("500 125 63", "500 125 125"), () => {
+  with_plant(edited(small_file, ["sieves_um = 500 125 125"]), () => {
     expect run_command("plant batch even") == refusal("plant:2: sieves_um: 125 is given twice")
   })
 }

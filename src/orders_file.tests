@@ -1,5 +1,5 @@
 import ./plant_file
-import ./samples { small_file }
+import ./sample_files { small_file }
 
 fn read_for(plant: Str, orders: Str) -> Text {
   works = plant_file.read(plant)

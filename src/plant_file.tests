@@ -1,4 +1,5 @@
-import ./samples { Small, recipe, small_file, small_plant, tile_works_file }
+import ./sample_files { small_file }
+import ./samples { Small, recipe, small_plant, tile_works_file }
 
 test "a file gives the plant that it describes" {
   target = Target { sieve: 2, residue: 40 }

@@ -124,115 +124,3 @@ pub const tile_works_file: Str = embed "../examples/tile-works.txt"
 pub fn tile_works() -> Plant {
   whole_plant(plant_file.read(tile_works_file) catch _ { panic("it's valid") })
 }
-
-// The small plant as a file, with a tighter target, a limited return line and three recipes.
-pub const small_file = """
-  [circuit]
-  sieves_um = 500 125 63
-  holdup_t = 1
-  power_kw = 100
-  cut_um = 125
-  bypass_percent = 0
-  return_seconds = 30
-  return_capacity_t_per_h = 50
-  target_um = 63
-  target_residue_percent = 40
-
-  [mineral soft]
-  feed_percent = 100 0 0 0
-  breakage_per_minute = 1 1 1
-  split 500 = 50 30 20
-  split 125 = 60 40
-  split 63 = 100
-
-  [mineral hard]
-  feed_percent = 100 0 0 0
-  breakage_per_minute = 0.25 0.25 0.25
-  split 500 = 50 30 20
-  split 125 = 60 40
-  split 63 = 100
-
-  [recipe even]
-  hard = 50
-  soft = 50
-
-  [recipe softest]
-  soft = 100
-
-  [recipe hardest]
-  hard = 100
-  """
-
-// Its highest rate for the hardest recipe is 0.01 t/h, which leaves a residue of 4.14%.
-pub const trickle_file =
-  small_file.replace("holdup_t = 1", "holdup_t = 0.01").replace("percent = 40", "percent = 8")
-
-// Two bodies of clay and sand. The file ends in floor tile's section, so lines can be added to
-// that.
-pub const two_bodies_file = """
-  [circuit]
-  sieves_um = 250 125 63
-  holdup_t = 2
-  power_kw = 90
-  cut_um = 250
-  bypass_percent = 5
-  return_seconds = 120
-  return_capacity_t_per_h = 15
-  target_um = 63
-  target_residue_percent = 26
-
-  [mineral clay]
-  feed_percent = 30 20 10 40
-  breakage_per_minute = 0.8 0.6 0.4
-  split 250 = 20 20 60
-  split 125 = 30 70
-  split 63 = 100
-
-  [mineral sand]
-  feed_percent = 70 20 5 5
-  breakage_per_minute = 0.2 0.12 0.08
-  split 250 = 40 25 35
-  split 125 = 45 55
-  split 63 = 100
-
-  [recipe wall]
-  clay = 80
-  sand = 20
-
-  [recipe floor tile]
-  clay = 50
-  sand = 50
-
-  """
-
-pub const floor_target = "target_um = 125\ntarget_residue_percent = 8.5\n"
-
-// The two bodies and a third, which is wall with a little stain in place of clay.
-pub const blue_file = two_bodies_file + """
-  [mineral stain]
-  feed_percent = 70 20 5 5
-  breakage_per_minute = 0.2 0.12 0.08
-  split 250 = 40 25 35
-  split 125 = 45 55
-  split 63 = 100
-
-  [recipe blue]
-  clay = 79.6
-  sand = 20
-  stain = 0.4
-
-  """
-
-// A copy of sand under another name.
-pub fn spare_mineral(name: Str) -> Text {
-  sand = two_bodies_file.cut_text("[mineral sand]").1 else panic("it has sand")
-  "[mineral {name}]{sand.cut('[').0}"
-}
-
-// The two bodies and two blues. Their stain is listed first, so leaving it out moves the others.
-pub const navy_file = two_bodies_file.replace(
-  "[mineral clay]",
-  spare_mineral("stain") + "[mineral clay]",
-)
-  + "[recipe blue]\nclay = 79.6\nsand = 20\nstain = 0.4\n"
-  + "[recipe navy]\nclay = 78\nsand = 20\nstain = 2\n"

@@ -1,6 +1,7 @@
 import ./circuit { Circuit }
 import ./plant_file
-import ./samples { Sketch, navy_file }
+import ./sample_files { navy_file }
+import ./samples { Sketch }
 
 // For the tests of other modules, which may run a plant with all of its minerals.
 pub fn whole_plant(works: Works) -> Plant { works.whole }
