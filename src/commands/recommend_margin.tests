@@ -5,8 +5,14 @@ import ../sample_files {
   edited, floor_target, lumpy_sand_file, small_file, trickle_file, two_bodies_file,
 }
 
+// The tables of rates tried that end these reports. A margin changes only the summary above them.
+const wall_survey: Str = embed "surveys/wall.txt"
+const narrow_return_survey: Str = embed "surveys/wall-narrow-return.txt"
+const floor_survey: Str = embed "surveys/floor-tile.txt"
+const short_runs_survey: Str = embed "surveys/floor-tile-short-runs.txt"
+
 test "recommend with a margin describes the lowered rate" with scenarios {
-  report = """
+  summary = """
     Feed rate for wall, from runs of 20 h
 
     Recommended    27.96 t/h
@@ -20,32 +26,16 @@ test "recommend with a margin describes the lowered rate" with scenarios {
     Grinding time  4.3 min
     Energy         3.22 kWh/t
 
-    Feed, t/h  Returned, t/h  Residue, %  At the end
-       120.00        2012.38       46.68  runs away
-       108.00         929.11       45.94  load still growing
-        97.20         440.69       44.51  load still growing
-        87.48         252.31       42.88  return line overflows
-        78.73         162.24       41.23  return line overflows
-        70.85         111.23       39.58  return line overflows
-        63.76          79.45       37.93  return line overflows
-        57.38          58.37       36.29  return line overflows
-        51.64          43.78       34.66  return line overflows
-        46.47          33.36       33.04  return line overflows
-        41.82          25.75       31.46  return line overflows
-        37.63          20.08       29.90  return line overflows
-        33.86          15.79       28.38  return line overflows
-        30.47          12.52       26.90  product too coarse
-        27.42           9.99       25.45  steady, and on target
 
     """
   with_plant(two_bodies_file, () => {
     expect run_command("plant recommend wall --margin 2 --hours 20")
-      == CommandResult { stdout: report }
+      == CommandResult { stdout: summary + wall_survey }
   })
 }
 
 test "a margin is shown without trailing zeros" with scenarios {
-  report = """
+  summary = """
     Feed rate for floor tile, from runs of 20 h
 
     Recommended    5.40 t/h
@@ -59,41 +49,16 @@ test "a margin is shown without trailing zeros" with scenarios {
     Grinding time  22.2 min
     Energy         16.67 kWh/t
 
-    Feed, t/h  Returned, t/h  Residue, %  At the end
-        61.94        1329.81       36.04  runs away
-        55.74         511.24       34.84  load still growing
-        50.16         227.54       32.97  load still growing
-        45.14         130.08       31.16  return line overflows
-        40.62          83.62       29.46  return line overflows
-        36.55          57.32       27.86  return line overflows
-        32.89          40.93       26.33  return line overflows
-        29.60          30.08       24.87  return line overflows
-        26.64          22.57       23.47  return line overflows
-        23.97          17.19       22.12  return line overflows
-        21.57          13.27       20.82  product too coarse
-        19.41          10.35       19.57  product too coarse
-        17.46           8.13       18.35  product too coarse
-        15.71           6.45       17.19  product too coarse
-        14.13           5.14       16.07  product too coarse
-        12.71           4.12       14.99  product too coarse
-        11.43           3.32       13.96  product too coarse
-        10.28           2.69       12.97  product too coarse
-         9.25           2.20       12.03  product too coarse
-         8.32           1.80       11.14  product too coarse
-         7.48           1.48       10.29  product too coarse
-         6.73           1.22        9.49  product too coarse
-         6.05           1.01        8.73  product too coarse
-         5.44           0.84        8.02  steady, and on target
 
     """
   with_plant(two_bodies_file + floor_target, () => {
     expect run_command("plant recommend 'floor tile' --margin 7.50 --hours 20")
-      == CommandResult { stdout: report }
+      == CommandResult { stdout: summary + floor_survey }
   })
 }
 
 test "the largest margin halves the rate" with scenarios {
-  report = """
+  summary = """
     Feed rate for wall, from runs of 30 h
 
     Recommended    6.73 t/h
@@ -107,39 +72,16 @@ test "the largest margin halves the rate" with scenarios {
     Grinding time  17.8 min
     Energy         13.37 kWh/t
 
-    Feed, t/h  Returned, t/h  Residue, %  At the end
-       120.00        2498.99       46.87  runs away
-       108.00         985.01       46.05  load still growing
-        97.20         441.27       44.51  load still growing
-        87.48         252.31       42.88  return line overflows
-        78.73         162.24       41.23  return line overflows
-        70.85         111.23       39.58  return line overflows
-        63.76          79.45       37.93  return line overflows
-        57.38          58.37       36.29  return line overflows
-        51.64          43.78       34.66  return line overflows
-        46.47          33.36       33.04  return line overflows
-        41.82          25.75       31.46  return line overflows
-        37.63          20.08       29.90  return line overflows
-        33.86          15.79       28.38  return line overflows
-        30.47          12.52       26.90  return line overflows
-        27.42           9.99       25.45  return line overflows
-        24.67           8.02       24.05  return line overflows
-        22.20           6.47       22.69  return line overflows
-        19.98           5.25       21.39  return line overflows
-        17.98           4.28       20.12  return line overflows
-        16.18           3.51       18.91  return line overflows
-        14.56           2.88       17.74  return line overflows
-        13.10           2.38       16.61  steady, and on target
 
     """
   with_plant(edited(two_bodies_file, ["return_capacity_t_per_h = 2.5"]), () => {
     expect run_command("plant recommend wall --margin 50 --hours 30")
-      == CommandResult { stdout: report }
+      == CommandResult { stdout: summary + narrow_return_survey }
   })
 }
 
 test "a margin of 0 is the same as none" with scenarios {
-  report = """
+  summary = """
     Feed rate for wall, from runs of 20 h
 
     Recommended    28.54 t/h
@@ -153,27 +95,11 @@ test "a margin of 0 is the same as none" with scenarios {
     Grinding time  4.2 min
     Energy         3.15 kWh/t
 
-    Feed, t/h  Returned, t/h  Residue, %  At the end
-       120.00        2012.38       46.68  runs away
-       108.00         929.11       45.94  load still growing
-        97.20         440.69       44.51  load still growing
-        87.48         252.31       42.88  return line overflows
-        78.73         162.24       41.23  return line overflows
-        70.85         111.23       39.58  return line overflows
-        63.76          79.45       37.93  return line overflows
-        57.38          58.37       36.29  return line overflows
-        51.64          43.78       34.66  return line overflows
-        46.47          33.36       33.04  return line overflows
-        41.82          25.75       31.46  return line overflows
-        37.63          20.08       29.90  return line overflows
-        33.86          15.79       28.38  return line overflows
-        30.47          12.52       26.90  product too coarse
-        27.42           9.99       25.45  steady, and on target
 
     """
   with_plant(two_bodies_file, () => {
     expect run_command("plant recommend wall --hours 20 {each("", "--margin 0")}")
-      == CommandResult { stdout: report }
+      == CommandResult { stdout: summary + wall_survey }
   })
 }
 
@@ -229,7 +155,7 @@ test "recommend says why it refuses a lowered rate, and suggests a longer run" w
 
 test "a lowered rate that hasn't settled gets a hint, though the search found a rate"
     with scenarios {
-  report = """
+  summary = """
     Feed rate for floor tile, from runs of 3 h
 
     Recommended    none of the rates tried
@@ -238,29 +164,10 @@ test "a lowered rate that hasn't settled gets a hint, though the search found a 
     Target         at most 26% over 63 µm
     Hint           a longer run (--hours) may settle
 
-    Feed, t/h  Returned, t/h  Residue, %  At the end
-        61.94         456.56       53.34  runs away
-        55.74         304.02       52.51  load still growing
-        50.16         195.70       51.24  load still growing
-        45.14         125.64       49.56  load still growing
-        40.62          83.08       47.65  load still growing
-        36.55          57.26       45.69  load still growing
-        32.89          40.93       43.76  load still growing
-        29.60          30.08       41.87  load still growing
-        26.64          22.57       40.02  return line overflows
-        23.97          17.19       38.21  return line overflows
-        21.57          13.27       36.43  product too coarse
-        19.41          10.35       34.69  product too coarse
-        17.46           8.13       32.97  product too coarse
-        15.71           6.45       31.29  product too coarse
-        14.13           5.14       29.63  product too coarse
-        12.71           4.12       28.02  product too coarse
-        11.43           3.32       26.43  product too coarse
-        10.28           2.69       24.88  steady, and on target
 
     """
   with_plant(two_bodies_file, () => {
     expect run_command("plant recommend 'floor tile' --hours 3 --margin 50")
-      == CommandResult { exit_code: 1, stdout: report }
+      == CommandResult { exit_code: 1, stdout: summary + short_runs_survey }
   })
 }
