@@ -1,6 +1,6 @@
 // An amount of material, by mineral and by size class.
 import ./plant { Plant, Recipe, Target }
-import ./units { Mass, coarsest, hundred_percent }
+import ./units { Mass, coarsest }
 
 pub data Blend { minerals: List<List<Mass>> }
 

@@ -1,6 +1,5 @@
+import ./samples { split }
 import ./units { ton }
-
-fn split(percents: [Percent]) -> Split { Split.of(percents) else panic("they add up to 100") }
 
 test "percentages have to add up to 100" {
   expect Split.of([]) is none

@@ -1,26 +1,20 @@
 import ./model { Model }
-import ./plant { Mineral }
-import ./samples { limits_for, mineral, recipe, small_plant, split, tile_works, within }
+import ./samples { flour_plant, limits_for, recipe, small_plant, tile_works, within }
 import ./units { Percent, ton }
 
 fn stage(soft: Percent, rate: FeedRate) -> Stage { Stage { recipe: recipe(soft), rate } }
 
 test "with nothing sent back, the old recipe washes out as it would from a stirred tank" {
-  flour = Mineral { ..mineral("flour", 1), feed: split([0, 0, 0, 100]) }
-  plant = Plant { ..small_plant(), minerals: [flour, flour] }
-
   // The mill holds 10 minutes of feed, so 1% is left after 10 * ln 100 = 46.05 minutes.
-  mixed = run(plant, stage(100, 6), stage(0, 6), within(1), 4).mixed else panic("it settles")
+  mixed =
+    run(flour_plant(), stage(100, 6), stage(0, 6), within(1), 4).mixed else panic("it settles")
   expect mixed.minutes == 47
   expect (mixed.mass - 47 * ton / 10).abs() < ton / 1_000_000
 }
 
 test "a minute isn't clean just because it's on the recipe on average" {
-  flour = Mineral { ..mineral("flour", 1), feed: split([0, 0, 0, 100]) }
-  plant = Plant { ..small_plant(), minerals: [flour, flour] }
-
   // The first second's product is 86% the old recipe, and the first minute's just under 10%.
-  expect run(plant, stage(100, 600), stage(0, 600), within(10), 1).mixed?.minutes == 1
+  expect run(flour_plant(), stage(100, 600), stage(0, 600), within(10), 1).mixed?.minutes == 1
 }
 
 test "a hard mineral lingers longer than a soft one" {

@@ -1,6 +1,6 @@
 // The population balance in floats, written from its equations. It shares no arithmetic with the
 // code that it checks.
-import ./plant { Mineral, Plant, Recipe }
+import ./plant { Plant, Recipe }
 import ./units { Percent, ton }
 
 pub fn tons(mass: Int) -> F64 { F64(mass) / F64(ton) }

@@ -1,5 +1,5 @@
-import ./plant { Mineral, Target }
-import ./samples { limits_for, mineral, recipe, small_plant, split, tile_works, within }
+import ./plant { Target }
+import ./samples { flour_plant, limits_for, recipe, small_plant, split, tile_works, within }
 import ./units { Percent }
 
 // One second's kilogram, against a recipe of 50%, half a point, and a residue of at most 10%.
@@ -24,8 +24,7 @@ test "a mineral that the recipe leaves out can make the product mixed by itself"
 
 // At 36 t/h, the mill is full after 100 seconds, and each later one makes 0.01 t.
 fn seconds_of_flour(tons: OrderTons, seconds_left: Size) -> (Size, List<Warning>) {
-  flour = Mineral { ..mineral("flour", 1), feed: split([0, 0, 0, 100]) }
-  plant = Plant { ..small_plant(), minerals: [flour, flour] }
+  plant = flour_plant()
   var circuit = Circuit.empty(plant)
   order = Order { recipe: recipe(soft: 100), tons, rate: 36 }
   outcome = fill(edit circuit, plant, order, within(0.5), seconds_left)

@@ -1,7 +1,7 @@
 import ./circuit { Circuit }
 import ./model { tons }
-import ./plant { Mineral, Target }
-import ./samples { Sketch, mineral, plant_with_grit, recipe, small_plant, split }
+import ./plant { Target }
+import ./samples { Sketch, flour_plant, mineral, plant_with_grit, recipe, small_plant }
 import ./units { Percent }
 
 // The recommended rate, and what's wrong with the next one up.
@@ -78,8 +78,7 @@ test "nothing is recommended while a trace of grit is slowly filling the mill" {
 }
 
 test "a feed that can't run away is tried from the highest rate there is" {
-  flour = Mineral { ..mineral("flour", 1), feed: split([0, 0, 0, 100]) }
-  expect outcome(Plant { ..small_plant(), minerals: [flour, flour] }, 1) == (1000, none)
+  expect outcome(flour_plant(), 1) == (1000, none)
 }
 
 test "a recommended rate can be kept up for much longer than it was tried" (

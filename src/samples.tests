@@ -42,6 +42,12 @@ pub fn small_plant() -> Plant {
   }
 }
 
+// Both of its minerals are all powder, so nothing is sent back, and the mill is a stirred tank.
+pub fn flour_plant() -> Plant {
+  flour = Mineral { ..mineral("flour", 1), feed: split([0, 0, 0, 100]) }
+  Plant { ..small_plant(), minerals: [flour, flour] }
+}
+
 // Its first mineral is a fine powder, of which the sieve sends back half. The second is the same,
 // but for some grit that's too coarse to pass the cut.
 pub fn plant_with_grit(grit: Percent, rate: BreakageRate) -> Plant {
