@@ -3,7 +3,8 @@
 set -eu
 . "$(dirname "$0")/helpers.sh"
 
-plant=$(dirname "$0")/../examples/tile-works.txt
+top=$(dirname "$0")/..
+plant=$top/examples/tile-works.txt
 
 expect_exit 0 "$PROGRAM" "$plant" batch porcelain
 expect_text out 'Grinding time  59 min 14 s'
@@ -12,6 +13,10 @@ expect_text out 'Grinding time  59 min 14 s'
 expect_exit 0 "$PROGRAM" "$plant" recommend porcelain
 expect_text out 'Recommended    23.49 t/h'
 expect_text out 'Next rate up   23.50 t/h: product too coarse'
+
+# README.md shows that report, as far as its table.
+sed '/^Energy/q' out > summary
+sed -n '/^    Feed rate for /,/^    Energy  /s/^\(    \)\{0,1\}//p' "$top/README.md" | diff - summary
 
 expect_exit 0 "$PROGRAM" "$plant" recommend porcelain --margin 2
 expect_text out 'Recommended    23.02 t/h'
